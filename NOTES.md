@@ -1,0 +1,20 @@
+# Notes
+
+## Open questions about the spec
+- **Does an edit move later rolls into other frames?** We say yes. A game is a list of rolls, so
+  changing a strike to a 7 makes the next roll that frame's second. If the rolls then don't fit, the
+  edit is refused. No roll is ever dropped or made up to make them fit.
+- **What if one mistake takes two edits to mend?** A strike that was really 7 and 3 may leave an
+  impossible game after either edit alone. So several edits can be made as one correction, and only
+  the game at the end of them has to be possible.
+- **Is a half-bowled frame pending?** The spec only says so of a frame that waits on bonus rolls. We
+  show both as pending, since neither has a score yet.
+
+## What must always hold
+1. The game on record is one that could really be bowled, and no such game is refused.
+2. Every frame scores what the rules say, and its total is the sum of the frames so far.
+3. A frame and its total are pending until all the rolls that they count are in, and no longer. Once
+   I've seen a score, only a correction can change it.
+4. A correction does just what I asked, and the game then scores as if I'd entered it right the
+   first time.
+5. A refused edit tells me why, and changes nothing.
