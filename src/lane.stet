@@ -1,0 +1,88 @@
+// Follows a list of rolls down the lane, to find whose turn is next or which roll can't have
+// happened.
+import ./rulebook
+
+pub const all_pins = 10
+pub const last_frame = 10
+
+// A place in the game. `roll` counts through the whole game and `ball` within the frame, from 1.
+pub data Turn { roll: Int, frame: Int, ball: Int, standing: Int }
+
+// Why some rolls can't be a game. Each case names the first roll that can't have happened.
+pub type Impossible =
+  | negative_pins(turn: Turn, pins: Int)
+  | too_many_pins(turn: Turn, pins: Int)
+  | unearned_third_roll(roll: Int)
+  | fourth_roll(roll: Int)
+
+Impossible is Shown {
+  fn text(self) -> Text {
+    match self {
+      :negative_pins(turn, pins) => "{turn.place()} can't knock down {pins} pins"
+      :too_many_pins(turn, pins) =>
+        "{turn.place()} would knock down {pins} pins with only {turn.standing} standing"
+      :unearned_third_roll(roll) =>
+        "roll {roll} would be a third roll in the tenth frame, which has no strike or spare"
+      :fourth_roll(roll) => "roll {roll} would be a fourth roll in the tenth frame"
+    }
+  }
+}
+
+pub fn Turn.place(self) -> Text { "roll {@roll} (frame {@frame}, ball {@ball})" }
+
+// Returns the pins that a frame's next ball faces, or none if the frame is over.
+fn pins_standing(frame: Int, bowled: [Int]) -> Int? {
+  require every pins in bowled { 0 <= pins <= all_pins }
+
+  match bowled {
+    [] => all_pins
+    [first] if first < all_pins => all_pins - first
+    _ if frame < last_frame => none
+    [10] | [10, 10] => all_pins
+    [10, second] => all_pins - second
+    [first, second] if first + second == all_pins => all_pins
+    else => none
+  }
+}
+
+// Returns the turn that follows these rolls, or none if they finish the game.
+pub fn turn_after(rolls: [Int]) -> Turn? fails Impossible {
+  claim succeeds == rulebook.is_possible(rolls)
+  claim if succeeds {
+    (result is none) == (rolls.size == rulebook.game_length(rolls))
+  }
+
+  var frame = 1, start = 0
+  for at, pins in rolls {
+    invariant 1 <= frame <= 10 and start == rulebook.frame_start(rolls, frame)
+    invariant start <= at <= start + 3
+    invariant if frame < 10 { at == start or (at == start + 1 and rolls[start] < 10) }
+    invariant every i in 0..at { 0 <= rolls[i] <= 10 }
+    invariant every done in 1..frame {
+      rulebook.fits_rack(rolls, rulebook.frame_start(rolls, done))
+    }
+
+    invariant if at >= start + 2 { rulebook.fits_rack(rolls, start) }
+    invariant if at == start + 3 {
+      rulebook.is_spare(rolls, start)
+        or (rulebook.is_strike(rolls, start) and rulebook.fits_rack(rolls, start + 1))
+    }
+
+    roll = at + 1
+    ball = roll - start
+    standing = pins_standing(frame, rolls[start..at]) else {
+      fail if ball == 3 { Impossible.unearned_third_roll(roll) } else { :fourth_roll(roll) }
+    }
+
+    turn = Turn { roll, frame, ball, standing }
+    if pins < 0 { fail :negative_pins(turn, pins) }
+    if pins > standing { fail :too_many_pins(turn, pins) }
+    if frame < last_frame and pins_standing(frame, rolls[start..at + 1]) is none {
+      frame += 1
+      start = at + 1
+    }
+  }
+
+  next = rolls.size + 1
+  Turn { roll: next, frame, ball: next - start, standing: try pins_standing(frame, rolls[start..]) }
+}

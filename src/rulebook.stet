@@ -1,0 +1,42 @@
+// The rules of ten-pin bowling, written from SPEC.md for the library's claims to be proved against.
+// None of this runs, and it shares no code with the library, so that one slip can't change both.
+//
+// Frames count from 1, and positions in `rolls` from 0.
+
+// A roll that hasn't been bowled has knocked nothing down.
+pub spec fn pins_at(rolls: [Int], at: Int) -> Int { rolls.get(at) else 0 }
+
+pub spec fn is_strike(rolls: [Int], start: Int) -> Bool { pins_at(rolls, start) == 10 }
+
+pub spec fn is_spare(rolls: [Int], start: Int) -> Bool {
+  not is_strike(rolls, start) and pins_at(rolls, start) + pins_at(rolls, start + 1) == 10
+}
+
+// The position of a frame's first roll. A strike ends a frame, and any other frame has two rolls.
+pub spec fn frame_start(rolls: [Int], frame: Int) -> Int {
+  claim if frame >= 1 { frame - 1 <= result <= 2 * (frame - 1) }
+
+  if frame <= 1 { return 0 }
+  previous = frame_start(rolls, frame - 1)
+  if is_strike(rolls, previous) { previous + 1 } else { previous + 2 }
+}
+
+// How many rolls the whole game has. A strike or a spare extends the tenth frame to three.
+pub spec fn game_length(rolls: [Int]) -> Int {
+  tenth = frame_start(rolls, 10)
+  if is_strike(rolls, tenth) or is_spare(rolls, tenth) { tenth + 3 } else { tenth + 2 }
+}
+
+// Two rolls at a fresh rack share its ten pins, unless the first one clears it.
+pub spec fn fits_rack(rolls: [Int], start: Int) -> Bool {
+  is_strike(rolls, start) or pins_at(rolls, start) + pins_at(rolls, start + 1) <= 10
+}
+
+// Whether these rolls are a whole game, or the beginning of one.
+pub spec fn is_possible(rolls: [Int]) -> Bool {
+  tenth = frame_start(rolls, 10)
+  (every pins in rolls { 0 <= pins <= 10 })
+    and (every frame in 1..=10 { fits_rack(rolls, frame_start(rolls, frame)) })
+    and (if is_strike(rolls, tenth) { fits_rack(rolls, tenth + 1) })
+    and rolls.size <= game_length(rolls)
+}
