@@ -40,3 +40,30 @@ pub spec fn is_possible(rolls: [Int]) -> Bool {
     and (if is_strike(rolls, tenth) { fits_rack(rolls, tenth + 1) })
     and rolls.size <= game_length(rolls)
 }
+
+// The position just after a frame's own rolls, once it has been bowled in full.
+pub spec fn frame_end(rolls: [Int], frame: Int) -> Int {
+  if frame < 10 { frame_start(rolls, frame + 1) } else { game_length(rolls) }
+}
+
+// A strike waits for the next two rolls, a spare for the next one, and any other frame for its own.
+pub spec fn is_settled(rolls: [Int], frame: Int) -> Bool {
+  start = frame_start(rolls, frame)
+  if is_strike(rolls, start) { return (start + 1) + 2 <= rolls.size }
+  if is_spare(rolls, start) { return (start + 2) + 1 <= rolls.size }
+  start + 2 <= rolls.size
+}
+
+pub spec fn points(rolls: [Int], frame: Int) -> Int {
+  start = frame_start(rolls, frame)
+  if is_strike(rolls, start) {
+    return 10 + pins_at(rolls, start + 1) + pins_at(rolls, start + 2)
+  }
+
+  if is_spare(rolls, start) { return 10 + pins_at(rolls, start + 2) }
+  pins_at(rolls, start) + pins_at(rolls, start + 1)
+}
+
+pub spec fn running_total(rolls: [Int], frame: Int) -> Int {
+  if frame < 1 { 0 } else { running_total(rolls, frame - 1) + points(rolls, frame) }
+}

@@ -1,0 +1,73 @@
+// Splits a game's rolls into frames, and scores them.
+import ./lane { all_pins, last_frame }
+import ./rulebook
+
+// `total` is the running total, up to and including this frame.
+pub type Score = pending | settled(points: Int, total: Int)
+
+// `rolls` are the frame's own, and `first_roll` is the number of the first of them in the game.
+pub data Frame { first_roll: Int, rolls: List<Int>, score: Score }
+
+// Whether `frames` has each frame that has begun, with the rolls and the score that the rules give.
+pub spec fn is_score_sheet(frames: [Frame], rolls: [Int]) -> Bool {
+  frames.size <= 10
+    and (frames.size == 10 or rulebook.frame_start(rolls, frames.size + 1) >= rolls.size)
+    and every index, frame in frames { is_scored(frame, index + 1, rolls) }
+}
+
+spec fn is_scored(frame: Frame, number: Int, rolls: [Int]) -> Bool {
+  start = rulebook.frame_start(rolls, number)
+  end = min(rulebook.frame_end(rolls, number), rolls.size)
+  0 <= start < end
+    and frame.first_roll == start + 1
+    and frame.rolls == rolls[start..end]
+    and match frame.score {
+      :pending => not rulebook.is_settled(rolls, number)
+      :settled(points, total) => rulebook.is_settled(rolls, number)
+        and points == rulebook.points(rolls, number)
+        and total == rulebook.running_total(rolls, number)
+    }
+}
+
+// Returns the points of the frame that `rest` begins with, or none while it waits for a roll.
+// With their bonuses, a strike and a spare both come to three rolls in a row.
+fn points_from(rest: [Int]) -> Int? {
+  match rest {
+    [first, second, ..] if first + second < all_pins => first + second
+    [first, second, third, ..] => first + second + third
+    else => none
+  }
+}
+
+// Returns the frames that have begun.
+pub fn frames(rolls: [Int]) -> List<Frame> {
+  proved require rulebook.is_possible(rolls)
+  claim is_score_sheet(result, rolls)
+
+  var sheet = List<Frame>(), start = 0, total = 0
+  while start < rolls.size {
+    invariant sheet.size <= 10 and 0 <= start <= rolls.size
+    invariant start == min(rulebook.frame_start(rolls, sheet.size + 1), rolls.size)
+      or sheet.size == 10
+    invariant if sheet.size == 10 { start == rolls.size }
+    invariant if start + 2 <= rolls.size { total == rulebook.running_total(rolls, sheet.size) }
+    invariant 0 <= total <= 30 * sheet.size
+    invariant every index, frame in sheet { is_scored(frame, index + 1, rolls) }
+
+    number = sheet.size + 1
+    room = if number == last_frame { 3 } else if rolls[start] == all_pins { 1 } else { 2 }
+    own_rolls = rolls[start..].first_items(room)
+
+    // A frame can't settle before an earlier one does, so a settled total never leaves one out.
+    var score = Score.pending
+    if points_from(rolls[start..]) is some(points) {
+      total += points
+      score = :settled(points, total)
+    }
+
+    sheet.push(Frame { first_roll: start + 1, rolls: own_rolls, score })
+    start += own_rolls.size
+  }
+
+  sheet
+}
