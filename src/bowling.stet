@@ -1,12 +1,28 @@
-// Records a game of ten-pin bowling and scores it. This is the only module that a caller needs.
+// Records a game of ten-pin bowling, and scores it as its rolls are entered and corrected. This is
+// the only module that a caller needs.
+import ./edits
 import ./lane
 import ./rulebook
 import ./scoring
 
+pub type Edit = edits.Edit
 pub type Frame = scoring.Frame
 pub type Score = scoring.Score
 pub type Turn = lane.Turn
 pub type Impossible = lane.Impossible
+pub type NoSuchRoll = edits.NoSuchRoll
+
+// Why an edit was refused. As text, it's a reason that a scorekeeper can read.
+pub type Refusal = no_such_roll(NoSuchRoll) | impossible(Impossible)
+
+Refusal is Shown {
+  fn text(self) -> Text {
+    match self {
+      :no_such_roll(reason) => reason.text()
+      :impossible(reason) => reason.text()
+    }
+  }
+}
 
 // A game keeps only its rolls. Frames and scores are worked out when they're asked for, so they
 // can't depend on how the rolls came to be.
@@ -23,6 +39,20 @@ pub fn Game.of(rolls: [Int]) -> Game fails Impossible {
 
   _ = lane.turn_after(rolls)
   Game { rolls }
+}
+
+// Enters the next roll, or corrects an earlier one. Later rolls keep their order, and fall into
+// whichever frames the rules now put them in.
+pub fn Game.apply(edit self, step: Edit) fails Refusal {
+  spec wanted = edits.after_edit(old @rolls, step)
+
+  claim succeeds == (wanted is some(rolls) and rulebook.is_possible(rolls))
+  claim if succeeds { wanted is some(rolls) and @rolls == rolls }
+  claim if fails { identical(self, old self) }
+
+  var draft = copy @rolls
+  step.apply_to(edit draft) catch e { fail :no_such_roll(e) }
+  self = Game.of(draft) catch e { fail :impossible(e) }
 }
 
 // Returns the frames that have begun, in order.

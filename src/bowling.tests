@@ -45,3 +45,63 @@ test "a game knows which roll is due" {
 }
 
 test "there's no game with impossible rolls" { expect Game.of([6, 5]) fails :too_many_pins(_, 5) }
+
+// Makes an edit that has to be refused and to change nothing, and returns the reason.
+fn refusal(rolls: [Int], step: Edit) -> Text {
+  var game = Game.of(rolls)
+  game.apply(step) catch e {
+    expect game.rolls == rolls
+    return "{e}"
+  }
+
+  "accepted"
+}
+
+test "rolls are entered one at a time" {
+  var game = Game.new()
+  for pins in [10, 7, 3, 4] { game.apply(:roll(pins)) }
+  expect totals(game) == "20 34 ?"
+}
+
+test "changing a roll rescores the frames before and after it" {
+  var game = Game.of([10, 7, 2, 4, 4])
+  expect totals(game) == "19 28 36"
+  game.apply(:change(3, 3))
+  expect totals(game) == "20 34 42"
+}
+
+test "later rolls move between frames" {
+  var game = Game.of([10, 2, 3, 4, 5])
+  game.apply(:change(1, 1))
+  expect game.frames().map(frame => frame.rolls) == [[1, 2], [3, 4], [5]]
+  game.apply(:insert(3, 10))
+  expect totals(game) == "3 20 27 ?"
+  expect game.apply(:remove(1)) fails :impossible(:too_many_pins(_, 10))
+  game.apply(:remove(4))
+  expect totals(game) == "3 22 31"
+}
+
+test "a correction can reopen a finished game" {
+  var game = Game.of(List.filled(19, 0) + [9])
+  game.apply(:change(20, 10))
+  expect totals(game).ends_with("0 ?")
+  expect game.next_turn() == Turn { roll: 21, frame: 10, ball: 3, standing: 10 }
+}
+
+test "an edit that leaves an unearned third roll is refused" {
+  reason = "roll 21 would be a third roll in the tenth frame, which has no strike or spare"
+  expect refusal(List.filled(21, 5), :change(20, 4)) == reason
+  expect refusal(List.filled(20, 4), :insert(1, 4)) == reason
+  expect refusal(List.filled(20, 4), :roll(4)) == reason
+}
+
+test "an edit has to name a roll that's there" {
+  expect refusal([], :remove(1)) == "there's no roll 1 in a game of 0 rolls"
+  expect refusal([3], :change(2, 1)) == "there's no roll 2 in a game of 1 roll"
+  expect refusal([3], :insert(3, 1)) == "there's no roll 3 in a game of 1 roll"
+  expect refusal([3], :insert(2, 1)) == "accepted"
+
+  roll = each(Int.min_value(), -1, 0, Int.max_value())
+  expect refusal([3, 4], each(Edit.change(roll, 1), :insert(roll, 1), :remove(roll)))
+    == "there's no roll {roll} in a game of 2 rolls"
+}

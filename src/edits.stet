@@ -1,0 +1,45 @@
+// The edits that can be made to a list of rolls. These know nothing of bowling.
+
+// Rolls are numbered from 1 through the whole game. An inserted roll gets the number that's given,
+// which may be one past the last.
+pub type Edit =
+  | roll(pins: Int)
+  | change(roll: Int, pins: Int)
+  | insert(roll: Int, pins: Int)
+  | remove(roll: Int)
+
+// `count` is how many rolls there were.
+pub data NoSuchRoll { roll: Int, count: Int }
+
+NoSuchRoll is Shown {
+  fn text(self) -> Text {
+    "there's no roll {@roll} in a game of {@count.with_noun("roll", "rolls")}"
+  }
+}
+
+// What an edit means, for claims. It's none if the edit names a roll that isn't there.
+pub spec fn after_edit(rolls: [Int], step: Edit) -> [Int]? {
+  match step {
+    :roll(pins) => rolls + [pins]
+    :change(n, pins) if 1 <= n <= rolls.size => rolls[..n - 1] + [pins] + rolls[n..]
+    :insert(n, pins) if 1 <= n <= rolls.size + 1 => rolls[..n - 1] + [pins] + rolls[n - 1..]
+    :remove(n) if 1 <= n <= rolls.size => rolls[..n - 1] + rolls[n..]
+    else => none
+  }
+}
+
+pub fn Edit.apply_to(self, edit rolls: List<Int>) fails NoSuchRoll {
+  claim succeeds == (after_edit(old rolls, self) is not none)
+  claim if succeeds {
+    after_edit(old rolls, self) is some(wanted) and rolls == wanted
+  }
+
+  count = rolls.size
+  match self {
+    :roll(pins) => rolls.push(pins)
+    :change(roll, pins) if 1 <= roll <= count => rolls[roll - 1] = pins
+    :insert(roll, pins) if 1 <= roll <= count + 1 => rolls.insert(roll - 1, pins)
+    :remove(roll) if 1 <= roll <= count => _ = rolls.remove(roll - 1)
+    :change(roll, _) | :insert(roll, _) | :remove(roll) => fail NoSuchRoll { roll, count }
+  }
+}
