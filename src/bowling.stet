@@ -50,8 +50,19 @@ pub fn Game.apply(edit self, step: Edit) fails Refusal {
   claim if succeeds { wanted is some(rolls) and @rolls == rolls }
   claim if fails { identical(self, old self) }
 
-  var draft = copy @rolls
-  step.apply_to(edit draft) catch e { fail :no_such_roll(e) }
+  @apply_all([step])
+}
+
+// Makes several edits as one, so that only the game at the end of them has to be possible. Each
+// edit numbers the rolls as the one before it left them.
+pub fn Game.apply_all(edit self, steps: [Edit]) fails Refusal {
+  spec wanted = edits.after_edits(old @rolls, steps)
+
+  claim succeeds == (wanted is some(rolls) and rulebook.is_possible(rolls))
+  claim if succeeds { wanted is some(rolls) and @rolls == rolls }
+  claim if fails { identical(self, old self) }
+
+  draft = edits.edited(@rolls, steps) catch e { fail :no_such_roll(e) }
   self = Game.of(draft) catch e { fail :impossible(e) }
 }
 

@@ -105,3 +105,26 @@ test "an edit has to name a roll that's there" {
   expect refusal([3, 4], each(Edit.change(roll, 1), :insert(roll, 1), :remove(roll)))
     == "there's no roll {roll} in a game of 2 rolls"
 }
+
+test "two edits that are each impossible can be made together" {
+  // The first frame was really 7 and 3.
+  rolls: List<Int> = [10] + List.filled(18, 4)
+  expect Game.of(rolls).next_turn() is none
+  expect refusal(rolls, :change(1, 7)).contains("only 3 standing")
+  expect refusal(rolls, :insert(2, 3)).contains("third roll")
+
+  var game = Game.of(rolls)
+  game.apply_all([:change(1, 7), :insert(2, 3)])
+  expect totals(game) == "14 22 30 38 46 54 62 70 78 86"
+}
+
+test "if one of several edits is refused, none is made" {
+  var game = Game.of([3, 4])
+  expect game.apply_all([:remove(1), :change(2, 0)]) fails :no_such_roll(NoSuchRoll {
+    roll: 2,
+    count: 1,
+  })
+
+  expect game.apply_all([:roll(6), :roll(5)]) fails :impossible(:too_many_pins(_, 5))
+  expect game.rolls == [3, 4]
+}

@@ -28,7 +28,7 @@ pub spec fn after_edit(rolls: [Int], step: Edit) -> [Int]? {
   }
 }
 
-pub fn Edit.apply_to(self, edit rolls: List<Int>) fails NoSuchRoll {
+fn Edit.apply_to(self, edit rolls: List<Int>) fails NoSuchRoll {
   claim succeeds == (after_edit(old rolls, self) is not none)
   claim if succeeds {
     after_edit(old rolls, self) is some(wanted) and rolls == wanted
@@ -41,5 +41,38 @@ pub fn Edit.apply_to(self, edit rolls: List<Int>) fails NoSuchRoll {
     :insert(roll, pins) if 1 <= roll <= count + 1 => rolls.insert(roll - 1, pins)
     :remove(roll) if 1 <= roll <= count => _ = rolls.remove(roll - 1)
     :change(roll, _) | :insert(roll, _) | :remove(roll) => fail NoSuchRoll { roll, count }
+  }
+}
+
+// What several edits mean, when each is made on the rolls that the one before it left.
+pub spec fn after_edits(rolls: [Int], steps: [Edit]) -> [Int]? {
+  last = steps.last() else return rolls
+  after_edit(try after_edits(rolls, steps[..steps.size - 1]), last)
+}
+
+// Returns a copy of the rolls with the edits made in order.
+pub fn edited(rolls: [Int], steps: [Edit]) -> List<Int> fails NoSuchRoll {
+  claim succeeds == (after_edits(rolls, steps) is not none)
+  claim if succeeds {
+    after_edits(rolls, steps) is some(wanted) and result == wanted
+  }
+
+  var draft = copy rolls
+  for at, step in steps {
+    invariant after_edits(rolls, steps[..at]) is some(so_far) and draft == so_far
+
+    proof one_bad_edit_spoils_all(rolls, steps, at + 1)
+    step.apply_to(edit draft)
+  }
+
+  draft
+}
+
+proof fn one_bad_edit_spoils_all(rolls: [Int], steps: [Edit], done: Int) {
+  require 0 <= done <= steps.size
+  claim if after_edits(rolls, steps[..done]) is none { after_edits(rolls, steps) is none }
+
+  if done < steps.size {
+    one_bad_edit_spoils_all(rolls, steps[..steps.size - 1], done)
   }
 }
