@@ -1,0 +1,157 @@
+// Compares the library with a plain model, which calls none of its code. The model keeps a rack of
+// pins, and hands each roll to the frames that are owed it, as a scorer with a pencil would.
+import ./bowling { Edit, Frame, Game, NoSuchRoll, Refusal, Turn }
+
+data Entry { first_roll: Int, rolls: List<Int> = [], points: Int = 0, owed: Int = 2 }
+
+data Card {
+  entries: List<Entry> = [],
+  next: Turn? = Turn { roll: 1, frame: 1, ball: 1, standing: 10 },
+}
+
+fn Card.write(edit self, roll: Int, pins: Int) fails Refusal {
+  turn = @next else {
+    if @entries[9].rolls.size == 2 { fail :impossible(:unearned_third_roll(roll)) }
+    fail :impossible(:fourth_roll(roll))
+  }
+
+  if pins < 0 { fail :impossible(:negative_pins(turn, pins)) }
+  if pins > turn.standing { fail :impossible(:too_many_pins(turn, pins)) }
+  if turn.ball == 1 { @entries.push(Entry { first_roll: roll }) }
+  for edit entry in @entries {
+    if entry.owed > 0 {
+      entry.points += pins
+      entry.owed -= 1
+    }
+  }
+
+  edit current = @entries[turn.frame - 1]
+  current.rolls.push(pins)
+  left = turn.standing - pins
+  is_strike_or_spare = left == 0 and current.points == 10 and turn.ball < 3
+  if is_strike_or_spare { current.owed += 1 }
+
+  @next = if turn.frame < 10 and (left == 0 or turn.ball == 2) {
+    Turn { roll: roll + 1, frame: turn.frame + 1, ball: 1, standing: 10 }
+  } else if current.owed > 0 {
+    Turn {
+      ..turn,
+      roll: roll + 1,
+      ball: turn.ball + 1,
+      standing: if left == 0 { 10 } else { left },
+    }
+  } else {
+    none
+  }
+}
+
+fn card_for(rolls: [Int]) -> Card fails Refusal {
+  var card = Card {}
+  for at, pins in rolls { card.write(at + 1, pins) }
+  card
+}
+
+fn Card.frames(self) -> List<Frame> {
+  List.filled_by(@entries.size, index => {
+    entry = @entries[index]
+    so_far = @entries[..index + 1]
+    Frame {
+      first_roll: entry.first_roll,
+      rolls: entry.rolls,
+      score: if so_far.any(earlier => earlier.owed > 0) {
+        :pending
+      } else {
+        :settled(entry.points, so_far.sum(earlier => earlier.points))
+      },
+    }
+  })
+}
+
+fn spliced(rolls: [Int], roll: Int, removed: Int, added: [Int]) -> List<Int> fails Refusal {
+  if roll < 1 or roll - 1 + removed > rolls.size {
+    fail :no_such_roll(NoSuchRoll { roll, count: rolls.size })
+  }
+
+  rolls[..roll - 1] + added + rolls[roll - 1 + removed..]
+}
+
+fn corrected(rolls: [Int], steps: [Edit]) -> List<Int> fails Refusal {
+  var draft = copy rolls
+  for step in steps {
+    draft = match step {
+      :roll(pins) => draft + [pins]
+      :change(roll, pins) => spliced(draft, roll, 1, [pins])
+      :insert(roll, pins) => spliced(draft, roll, 0, [pins])
+      :remove(roll) => spliced(draft, roll, 1, [])
+    }
+  }
+
+  _ = card_for(draft)
+  draft
+}
+
+// Makes the edits in both, and expects the same refusal or the same game.
+fn compare(edit game: Game, steps: [Edit]) {
+  var wanted = copy game.rolls
+  var wanted_refusal: Refusal? = none
+  wanted = corrected(game.rolls, steps) catch e {
+    wanted_refusal = e
+    wanted
+  }
+
+  var refusal: Refusal? = none
+  game.apply_all(steps) catch e { refusal = e }
+
+  card = card_for(wanted)
+  expect refusal == wanted_refusal
+  expect game.rolls == wanted
+  expect game.frames() == card.frames()
+  expect game.next_turn() == card.next
+}
+
+test "every tenth frame agrees with the model, after each kind of ninth" {
+  ninth = each(List.filled(1, 10), [6, 4], [3, 4])
+  for first in -1..=11 {
+    for second in -1..=11 {
+      for third in -1..=11 {
+        var game = Game.of(List.filled(8, 10) + ninth)
+        for pins in [first, second, third, 0] { compare(edit game, [:roll(pins)]) }
+      }
+    }
+  }
+}
+
+// These reach one past each end of what's allowed.
+type AnyPins = Int where -1 <= it <= 11
+type AnyRoll = Int where 0 <= it <= 23
+type Played = Int where 0 <= it <= 10
+type Step = roll(AnyPins) | change(AnyRoll, AnyPins) | insert(AnyRoll, AnyPins) | remove(AnyRoll)
+
+table as_edit(step: Step) -> Edit {
+  :roll(pins)         => :roll(pins)
+  :change(roll, pins) => :change(roll, pins)
+  :insert(roll, pins) => :insert(roll, pins)
+  :remove(roll)       => :remove(roll)
+}
+
+test "a corrected game agrees with the model, and with one entered from the start" (
+  balls: [Played; 21],
+  corrections: List<(Step, Step?)>,
+) {
+  // Bowl a whole game first, since random edits alone would seldom reach the tenth frame.
+  var game = Game.new()
+  for ball in balls {
+    turn = game.next_turn() else break
+    compare(edit game, [:roll(min(ball, turn.standing))])
+  }
+
+  for (first, second) in corrections {
+    var steps: List<Edit> = [as_edit(first)]
+    if second is some(step) { steps.push(as_edit(step)) }
+    compare(edit game, steps)
+
+    var fresh = Game.new()
+    for pins in game.rolls { fresh.apply(:roll(pins)) }
+    expect fresh.frames() == game.frames()
+  }
+}
