@@ -1,0 +1,31 @@
+test "each command is read as its edit" {
+  expect parse("roll 10 7") == [:roll(10), :roll(7)]
+  expect parse("change 2 6") == [:change(2, 6)]
+  expect parse("insert 2 6") == [:insert(2, 6)]
+  expect parse("remove 2") == [:remove(2)]
+}
+
+test "semicolons join commands, and spacing doesn't matter" {
+  expect parse("  change\t1  7;insert 2 3 ; ") == [:change(1, 7), :insert(2, 3)]
+  expect parse(each("", "  ", ";")).is_empty()
+}
+
+test "a line with a mistake anywhere in it is unreadable" {
+  expect parse(each("bowl 3", "7", "roll 3; undo")) fails :unknown_command
+  expect parse([0xff, ' ', '1']) fails :unknown_command
+  expect parse(each("roll", "roll 3 X", "roll 1.5", "roll 99999999999999999999")) fails :bad_roll
+  expect parse(each("change 1", "change 1 2 3")) fails :bad_change
+  expect parse(each("insert 1", "insert 1 2 3")) fails :bad_insert
+  expect parse(each("remove", "remove 1 2")) fails :bad_remove
+}
+
+test "any edits can be typed" (steps: List<Edit>) {
+  typed = steps.map(step => match step {
+    :roll(pins) => "roll {pins}"
+    :change(roll, pins) => "change {roll} {pins}"
+    :insert(roll, pins) => "insert {roll} {pins}"
+    :remove(roll) => "remove {roll}"
+  })
+
+  expect parse(typed.join("; ")) == steps
+}
