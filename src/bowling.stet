@@ -1,5 +1,8 @@
 // Records a game of ten-pin bowling, and scores it as its rolls are entered and corrected. This is
 // the only module that a caller needs.
+
+must not panic
+
 import ./edits
 import ./lane
 import ./rulebook
