@@ -61,18 +61,8 @@ pub fn edited(rolls: [Int], steps: [Edit]) -> List<Int> fails NoSuchRoll {
   for at, step in steps {
     invariant after_edits(rolls, steps[..at]) is some(so_far) and draft == so_far
 
-    proof one_bad_edit_spoils_all(rolls, steps, at + 1)
     step.apply_to(edit draft)
   }
 
   draft
-}
-
-proof fn one_bad_edit_spoils_all(rolls: [Int], steps: [Edit], done: Int) {
-  require 0 <= done <= steps.size
-  claim if after_edits(rolls, steps[..done]) is none { after_edits(rolls, steps) is none }
-
-  if done < steps.size {
-    one_bad_edit_spoils_all(rolls, steps[..steps.size - 1], done)
-  }
 }

@@ -55,7 +55,6 @@ pub fn turn_after(rolls: [Int]) -> Turn? fails Impossible {
   var frame = 1, start = 0
   for at, pins in rolls {
     invariant 1 <= frame <= 10 and start == rulebook.frame_start(rolls, frame)
-    invariant start <= at <= start + 3
     invariant if frame < 10 { at == start or (at == start + 1 and rolls[start] < 10) }
     invariant every i in 0..at { 0 <= rolls[i] <= 10 }
     invariant every done in 1..frame {

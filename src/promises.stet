@@ -15,20 +15,12 @@ pub proof fn no_score_is_out_of_range(game: Game) {
       <= rulebook.points(game.rolls, frame)
       <= rulebook.running_total(game.rolls, frame)
       <= 30 * frame
-  } by {
-    total_is_in_range(game.rolls, frame)
   }
 }
 
 pub proof fn a_finished_game_has_nothing_pending(game: Game) {
   claim if game.next_turn() is none {
     game.frames().size == 10 and every frame in game.frames() { frame.score is not :pending }
-  }
-
-  prove every frame in 1..=10 {
-    rulebook.frame_start(game.rolls, frame) + (10 - frame) <= rulebook.frame_start(game.rolls, 10)
-  } by {
-    frames_are_in_order(game.rolls, frame, 10)
   }
 }
 
@@ -40,36 +32,13 @@ pub proof fn bowling_on_never_changes_a_score(earlier: Game, later: Game) {
     }
   }
 
-  prove every frame in 1..=10 { agree_on(earlier.rolls, later.rolls, frame) } by {
-    prefix_agrees(earlier.rolls, later.rolls, frame)
-  }
+  prove every frame in 1..=10 { agree_on(earlier.rolls, later.rolls, frame) }
 }
 
 // So a corrected game can always be entered from the start, a roll at a time.
 pub proof fn no_real_game_is_refused_partway(game: Game, count: Int) {
   require 0 <= count <= game.rolls.size
   claim rulebook.is_possible(game.rolls[..count])
-
-  prove every frame in 1..=10 { agree_on(game.rolls[..count], game.rolls, frame) } by {
-    prefix_agrees(game.rolls[..count], game.rolls, frame)
-  }
-}
-
-proof fn total_is_in_range(rolls: [Int], frame: Int) {
-  require rulebook.is_possible(rolls), 0 <= frame <= 10
-  claim 0 <= rulebook.running_total(rolls, frame) <= 30 * frame
-  claim if frame > 0 {
-    0 <= rulebook.points(rolls, frame) <= rulebook.running_total(rolls, frame)
-  }
-
-  if frame > 0 { total_is_in_range(rolls, frame - 1) }
-}
-
-proof fn frames_are_in_order(rolls: [Int], first: Int, last: Int) {
-  require 1 <= first <= last
-  claim rulebook.frame_start(rolls, first) + (last - first) <= rulebook.frame_start(rolls, last)
-
-  if first < last { frames_are_in_order(rolls, first, last - 1) }
 }
 
 // A frame that `prefix` reaches begins at the same place in `rolls`, and one that it settles has
@@ -80,11 +49,4 @@ spec fn agree_on(prefix: [Int], rolls: [Int], frame: Int) -> Bool {
     and (if rulebook.is_settled(prefix, frame) {
       rulebook.running_total(prefix, frame) == rulebook.running_total(rolls, frame)
     })
-}
-
-proof fn prefix_agrees(prefix: [Int], rolls: [Int], frame: Int) {
-  require prefix.is_prefix_of(rolls), frame >= 1
-  claim agree_on(prefix, rolls, frame)
-
-  if frame > 1 { prefix_agrees(prefix, rolls, frame - 1) }
 }
