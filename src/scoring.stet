@@ -32,7 +32,7 @@ spec fn is_scored(frame: Frame, number: Int, rolls: [Int]) -> Bool {
 // Returns the points of the frame that `rest` begins with, or none while it waits for a roll.
 // With their bonuses, a strike and a spare both come to three rolls in a row.
 fn points_from(rest: [Int]) -> Int? {
-  require every pins in rest { 0 <= pins <= all_pins }
+  proved require every pins in rest { 0 <= pins <= all_pins }
 
   match rest {
     [first, second, ..] if first + second < all_pins => first + second
