@@ -18,3 +18,12 @@
 4. A correction does just what I asked, and the game then scores as if I'd entered it right the
    first time.
 5. A refused edit tells me why, and changes nothing.
+
+## Other rules that a user would notice
+- The sheet lists only the frames that have begun. A strike is typed and shown as 10, not X.
+- A finished game can still be corrected, and a correction may leave it unfinished again.
+- `insert` may name the number just past the last roll, and then does what `roll` does.
+- In a correction of several edits, each one numbers the rolls as the edit before it left them.
+- A refusal names the first impossible roll, by its number in the game as it would have been. That
+  may be a later roll than the one that was edited.
+- Blank lines print nothing, but they count in the line numbers of messages.
