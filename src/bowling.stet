@@ -33,7 +33,11 @@ pub type Game { pub readonly rolls: List<Int> }
   // The game on record is one that could really be bowled.
   claim rulebook.is_possible(@rolls)
 
-pub fn Game.new() -> Game { Game { rolls: [] } }
+pub fn Game.new() -> Game {
+  claim result.rolls.is_empty()
+
+  Game { rolls: [] }
+}
 
 // Returns the game that has these rolls, which needn't be finished.
 pub fn Game.of(rolls: [Int]) -> Game fails Impossible {
@@ -79,6 +83,9 @@ pub fn Game.frames(self) -> List<Frame> {
 // Returns the roll that's due next, or none if the game is over.
 pub fn Game.next_turn(self) -> Turn? {
   claim (result is none) == (@rolls.size == rulebook.game_length(@rolls))
+  claim if result is some(turn) {
+    turn.roll == @rolls.size + 1 and lane.is_true_turn(turn, @rolls)
+  }
 
   lane.turn_after(@rolls) catch _ { never }
 }

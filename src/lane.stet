@@ -8,6 +8,16 @@ pub const last_frame = 10
 // A place in the game. `roll` counts through the whole game and `ball` within the frame, from 1.
 pub data Turn { roll: Int, frame: Int, ball: Int, standing: Int }
 
+// Whether `turn` has the frame, ball and standing pins that the rules give to its roll.
+pub spec fn is_true_turn(turn: Turn, rolls: [Int]) -> Bool {
+  at = turn.roll - 1
+  start = rulebook.frame_start(rolls, turn.frame)
+  1 <= turn.frame <= 10
+    and start <= at < rulebook.frame_end(rolls, turn.frame)
+    and turn.ball == at - start + 1
+    and turn.standing == rulebook.standing(rolls, start, at)
+}
+
 // Why some rolls can't be a game. Each case names the first roll that can't have happened.
 pub type Impossible =
   | negative_pins(turn: Turn, pins: Int)
@@ -50,6 +60,10 @@ pub fn turn_after(rolls: [Int]) -> Turn? fails Impossible {
   claim succeeds == rulebook.is_possible(rolls)
   claim if succeeds {
     (result is none) == (rolls.size == rulebook.game_length(rolls))
+  }
+
+  claim if succeeds and result is some(turn) {
+    turn.roll == rolls.size + 1 and is_true_turn(turn, rolls)
   }
 
   var frame = 1, start = 0

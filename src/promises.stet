@@ -35,6 +35,19 @@ pub proof fn bowling_on_never_changes_a_score(earlier: Game, later: Game) {
   prove every frame in 1..=10 { agree_on(earlier.rolls, later.rolls, frame) }
 }
 
+// Nobody is told that pins are standing and then refused for knocking them down, or given more.
+pub proof fn the_next_turn_says_what_can_be_rolled(game: Game, pins: Int) {
+  claim rulebook.is_possible(game.rolls + [pins])
+    == (game.next_turn() is some(turn) and 0 <= pins <= turn.standing)
+}
+
+pub proof fn a_roll_lands_where_its_turn_said(earlier: Game, later: Game, pins: Int) {
+  require later.rolls == earlier.rolls + [pins]
+  claim earlier.next_turn() is some(turn)
+    and later.frames().size == turn.frame
+    and later.frames()[turn.frame - 1].rolls.size == turn.ball
+}
+
 // So a corrected game can always be entered from the start, a roll at a time.
 pub proof fn no_real_game_is_refused_partway(game: Game, count: Int) {
   require 0 <= count <= game.rolls.size

@@ -46,6 +46,16 @@ pub spec fn frame_end(rolls: [Int], frame: Int) -> Int {
   if frame < 10 { frame_start(rolls, frame + 1) } else { game_length(rolls) }
 }
 
+// The pins that the roll at `at` faces, in a frame that began at `start`. They're reset whenever
+// all are down.
+pub spec fn standing(rolls: [Int], start: Int, at: Int) -> Int {
+  decreases max(at - start, 0)
+
+  if at <= start { return 10 }
+  left = standing(rolls, start, at - 1) - pins_at(rolls, at - 1)
+  if left == 0 { 10 } else { left }
+}
+
 // A strike waits for the next two rolls, a spare for the next one, and any other frame for its own.
 pub spec fn is_settled(rolls: [Int], frame: Int) -> Bool {
   start = frame_start(rolls, frame)
