@@ -43,6 +43,7 @@ pub fn Game.new() -> Game {
 pub fn Game.of(rolls: [Int]) -> Game fails Impossible {
   claim succeeds == rulebook.is_possible(rolls)
   claim if succeeds { result.rolls == rolls }
+  claim if fails reason { lane.is_true_reason(reason, rolls) }
 
   _ = lane.turn_after(rolls)
   Game { rolls }

@@ -25,6 +25,32 @@ pub type Impossible =
   | unearned_third_roll(roll: Int)
   | fourth_roll(roll: Int)
 
+// Whether `reason` names the first impossible roll, and all that it says of that roll is so.
+pub spec fn is_true_reason(reason: Impossible, rolls: [Int]) -> Bool {
+  tenth = rulebook.frame_start(rolls, 10)
+  match reason {
+    :negative_pins(turn, pins) => is_first_impossible(turn.roll, rolls)
+      and is_true_turn(turn, rolls)
+      and pins == rolls[turn.roll - 1]
+      and pins < 0
+    :too_many_pins(turn, pins) => is_first_impossible(turn.roll, rolls)
+      and is_true_turn(turn, rolls)
+      and pins == rolls[turn.roll - 1]
+      and pins > turn.standing
+    :unearned_third_roll(roll) => is_first_impossible(roll, rolls)
+      and roll == tenth + 3
+      and not rulebook.is_strike(rolls, tenth)
+      and not rulebook.is_spare(rolls, tenth)
+    :fourth_roll(roll) => is_first_impossible(roll, rolls) and roll == tenth + 4
+  }
+}
+
+spec fn is_first_impossible(roll: Int, rolls: [Int]) -> Bool {
+  1 <= roll <= rolls.size
+    and rulebook.is_possible(rolls[..roll - 1])
+    and not rulebook.is_possible(rolls[..roll])
+}
+
 Impossible is Shown {
   fn text(self) -> Text {
     match self {
@@ -65,6 +91,8 @@ pub fn turn_after(rolls: [Int]) -> Turn? fails Impossible {
   claim if succeeds and result is some(turn) {
     turn.roll == rolls.size + 1 and is_true_turn(turn, rolls)
   }
+
+  claim if fails reason { is_true_reason(reason, rolls) }
 
   var frame = 1, start = 0
   for at, pins in rolls {
