@@ -27,6 +27,15 @@ Refusal is Shown {
   }
 }
 
+// Whether `refusal` says what's really wrong with making these edits to these rolls.
+pub spec fn is_true_refusal(refusal: Refusal, rolls: [Int], steps: [Edit]) -> Bool {
+  match refusal {
+    :no_such_roll(reason) => edits.is_true_reason(reason, rolls, steps)
+    :impossible(reason) =>
+      edits.after_edits(rolls, steps) is some(wanted) and lane.is_true_reason(reason, wanted)
+  }
+}
+
 // A game keeps only its rolls. Frames and scores are worked out when they're asked for, so they
 // can't depend on how the rolls came to be.
 pub type Game { pub readonly rolls: List<Int> }
@@ -57,6 +66,7 @@ pub fn Game.apply(edit self, step: Edit) fails Refusal {
   claim succeeds == (wanted is some(rolls) and rulebook.is_possible(rolls))
   claim if succeeds { wanted is some(rolls) and @rolls == rolls }
   claim if fails { identical(self, old self) }
+  claim if fails refusal { is_true_refusal(refusal, old @rolls, [step]) }
 
   @apply_all([step])
 }
@@ -69,6 +79,7 @@ pub fn Game.apply_all(edit self, steps: [Edit]) fails Refusal {
   claim succeeds == (wanted is some(rolls) and rulebook.is_possible(rolls))
   claim if succeeds { wanted is some(rolls) and @rolls == rolls }
   claim if fails { identical(self, old self) }
+  claim if fails refusal { is_true_refusal(refusal, old @rolls, steps) }
 
   draft = edits.edited(@rolls, steps) catch e { fail :no_such_roll(e) }
   self = Game.of(draft) catch e { fail :impossible(e) }

@@ -28,11 +28,22 @@ pub spec fn after_edit(rolls: [Int], step: Edit) -> [Int]? {
   }
 }
 
+// Whether `reason` has the roll that `step` names, which isn't there, and how many rolls there are.
+pub spec fn is_missing(reason: NoSuchRoll, rolls: [Int], step: Edit) -> Bool {
+  step is :change(n, _) | :insert(n, _) | :remove(n)
+    and reason.roll == n
+    and reason.count == rolls.size
+    and not (1 <= n <= rolls.size)
+    and after_edit(rolls, step) is none
+}
+
 fn Edit.apply_to(self, edit rolls: List<Int>) fails NoSuchRoll {
   claim succeeds == (after_edit(old rolls, self) is not none)
   claim if succeeds {
     after_edit(old rolls, self) is some(wanted) and rolls == wanted
   }
+
+  claim if fails reason { is_missing(reason, old rolls, self) }
 
   count = rolls.size
   match self {
@@ -50,12 +61,21 @@ pub spec fn after_edits(rolls: [Int], steps: [Edit]) -> [Int]? {
   after_edit(try after_edits(rolls, steps[..steps.size - 1]), last)
 }
 
+// Whether `reason` is true of the first edit that can't be made, on the rolls as it found them.
+pub spec fn is_true_reason(reason: NoSuchRoll, rolls: [Int], steps: [Edit]) -> Bool {
+  any at, step in steps {
+    after_edits(rolls, steps[..at]) is some(so_far) and is_missing(reason, so_far, step)
+  }
+}
+
 // Returns a copy of the rolls with the edits made in order.
 pub fn edited(rolls: [Int], steps: [Edit]) -> List<Int> fails NoSuchRoll {
   claim succeeds == (after_edits(rolls, steps) is not none)
   claim if succeeds {
     after_edits(rolls, steps) is some(wanted) and result == wanted
   }
+
+  claim if fails reason { is_true_reason(reason, rolls, steps) }
 
   var draft = copy rolls
   for at, step in steps {
