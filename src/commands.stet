@@ -1,5 +1,6 @@
 // Reads the lines that a scorekeeper types.
 import ./bowling { Edit }
+import ./grammar
 
 pub table Unreadable | message: Str {
   unknown_command    | "expected roll, change, insert or remove"
@@ -12,12 +13,27 @@ pub table Unreadable | message: Str {
 // Returns the edits on a line, whose commands are separated by semicolons. A blank line has none.
 // Whether the numbers make sense is for the library to say.
 pub fn parse(line: [u8]) -> List<Edit> fails Unreadable {
+  claim if succeeds { result == grammar.line_edits(line) }
+  claim if fails problem { grammar.line_edits(line) fails problem }
+
   var steps = List<Edit>()
-  for command in line.split(';') { steps.append(parse_command(command.words().list())) }
+  for command in line.split(';') {
+    spec whole = grammar.line_edits(line)
+    spec rest = grammar.joined_edits(_rest.remaining())
+
+    invariant if rest succeeds { whole == steps + rest }
+    invariant if rest fails problem { whole fails problem }
+
+    steps.append(parse_command(command.words().list()))
+  }
+
   steps
 }
 
 fn parse_command(words: [[u8]]) -> List<Edit> fails Unreadable {
+  claim if succeeds { result == grammar.command_edits(words) }
+  claim if fails problem { grammar.command_edits(words) fails problem }
+
   name = words.first() else return []
   operands = parse_numbers(words[1..])
   match (name.utf8(), operands) {
@@ -34,6 +50,9 @@ fn parse_command(words: [[u8]]) -> List<Edit> fails Unreadable {
 }
 
 fn parse_numbers(words: [[u8]]) -> List<Int>? {
+  claim (result is not none) == every word in words { grammar.is_number(word) }
+  claim if result is some(numbers) { numbers == words.map(word => grammar.number(word)) }
+
   var numbers = List<Int>()
   for word in words { numbers.push(try word.to_int()) }
   numbers
