@@ -4,6 +4,9 @@ import io
 import system
 import ./bowling { Game }
 import ./commands
+import ./edits
+import ./grammar
+import ./rulebook
 import ./sheet
 
 // Scores a game of ten-pin bowling. It reads these commands from standard input, and prints the
@@ -22,10 +25,35 @@ Options is cli.Cli
 
 type Refused { reason: Text }
 
+// The rolls that a line asks for. It's none if the line can't be read or names a missing roll.
+spec fn after_line(rolls: [Int], line: [u8]) -> [Int]? {
+  edits.after_edits(rolls, grammar.line_edits(line) catch _ { return none })
+}
+
 // Makes a line's edits, and returns what to print.
 fn respond(edit game: Game, line: [u8]) -> Text fails Refused {
-  // A line that's refused changes nothing.
+  spec wanted = after_line(old game.rolls, line)
+
+  // Every line that asks for a possible game is accepted, and gets just that game.
+  claim succeeds == (wanted is some(rolls) and rulebook.is_possible(rolls))
+  claim if succeeds { wanted is some(rolls) and game.rolls == rolls }
+
+  // The sheet is of the game as it now is, and only a line with no commands goes without one.
+  claim if succeeds {
+    result == if grammar.line_edits(line).is_empty() { "" } else { "{sheet.render(game)}\n" }
+  }
+
+  // A line that's refused changes nothing, and is told what's really wrong with it.
   claim if fails { identical(game, old game) }
+  claim if fails refused and grammar.line_edits(line) fails problem {
+    refused.reason == problem.message
+  }
+
+  claim if fails refused and grammar.line_edits(line) returns steps {
+    any refusal: bowling.Refusal {
+      bowling.is_true_refusal(refusal, game.rolls, steps) and refused.reason == refusal.text()
+    }
+  }
 
   steps = commands.parse(line) catch e { fail Refused { reason: e.message } }
   if steps.is_empty() { return "" }
