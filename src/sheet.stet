@@ -1,19 +1,53 @@
 // Lays a game out as text, with the roll numbers that a correction needs.
 import unicode
 import ./bowling { Frame, Game }
+import ./rulebook
 
 // Returns a row for each frame that has begun, and then a line that says what comes next.
 pub fn render(game: Game) -> Text {
+  "{unicode.format_table(cells(game), [:right, :left, :left, :right, :right])}{status(game)}\n"
+}
+
+// Whether a frame's row shows the roll numbers, pins, score and total that the rules give it.
+spec fn is_true_row(shown: [Text], frame: Int, rolls: [Int]) -> Bool {
+  start = rulebook.frame_start(rolls, frame)
+  end = min(rulebook.frame_end(rolls, frame), rolls.size)
+  is_settled = rulebook.is_settled(rolls, frame)
+  shown is [number, span, pins, score, total]
+    and 0 <= start < end
+    and number == "{frame}"
+    and span == (if end == start + 1 { "{end}" } else { "{start + 1}-{end}" })
+    and lists_pins(pins, rolls[start..end])
+    and score == (if is_settled { "{rulebook.points(rolls, frame)}" } else { "pending" })
+    and total == (if is_settled { "{rulebook.running_total(rolls, frame)}" } else { "pending" })
+}
+
+spec fn lists_pins(shown: Str, rolls: [Int]) -> Bool {
+  match rolls {
+    [first] => shown == "{first}"
+    [first, second] => shown == "{first} {second}"
+    [first, second, third] => shown == "{first} {second} {third}"
+    else => false
+  }
+}
+
+// Returns the headings, and then the frames' rows.
+fn cells(game: Game) -> List<List<Text>> {
+  claim result.size == 1 + game.frames().size
+  claim result[0] == ["Frame", "Rolls", "Pins", "Score", "Total"]
+  claim every frame in 1..result.size { is_true_row(result[frame], frame, game.rolls) }
+
   var rows: List<List<Text>> = [["Frame", "Rolls", "Pins", "Score", "Total"]]
   for index, frame in game.frames() { rows.push(row(index + 1, frame)) }
+  rows
+}
 
-  status = if game.next_turn() is some(turn) {
+fn status(game: Game) -> Text {
+  if game.next_turn() is some(turn) {
     "Next is {turn.place()}, with {turn.standing} standing."
   } else {
     "The game is over."
   }
-
-  "{unicode.format_table(rows, [:right, :left, :left, :right, :right])}{status}\n"
 }
 
 fn row(number: Int, frame: Frame) -> List<Text> {
