@@ -67,6 +67,59 @@ fn Card.frames(self) -> List<Frame> {
   })
 }
 
+// The sheet that these rolls should print, laid out by hand rather than by the command's code.
+pub fn sheet_for(rolls: [Int]) -> Text fails Refusal {
+  card = card_for(rolls)
+  var rows: List<List<Text>> = [["Frame", "Rolls", "Pins", "Score", "Total"]]
+  var bowled = 0, total = 0, is_waiting = false
+  for entry in card.entries {
+    var span = "{bowled + 1}", pins = ""
+    for count in entry.rolls { pins.add(" {count}") }
+    bowled += entry.rolls.size
+    if entry.rolls.size > 1 { span.add("-{bowled}") }
+    total += entry.points
+    is_waiting = is_waiting or entry.owed > 0
+    scores: List<Text> = if is_waiting {
+      ["pending", "pending"]
+    } else {
+      ["{entry.points}", "{total}"]
+    }
+
+    front: List<Text> = ["{rows.size}", span, pins.trim()]
+    rows.push(front + scores)
+  }
+
+  var sheet = ""
+  for row in rows {
+    for column, cell in row {
+      width = rows.map(other => other[column].size).max() else 0
+      sheet.add(if column is 1 | 2 { cell.pad_end(width) } else { cell.pad_start(width) })
+      sheet.add(if column < 4 { "  " } else { "\n" })
+    }
+  }
+
+  turn = card.next else return "{sheet}The game is over.\n"
+  "{sheet}Next is {place(turn)}, with {turn.standing} standing.\n"
+}
+
+fn place(turn: Turn) -> Text { "roll {turn.roll} (frame {turn.frame}, ball {turn.ball})" }
+
+// A drawn ball. `clear` knocks down all that's standing, so that strikes and spares are common.
+pub type Ball = clear | leave_some(Played)
+
+// The rolls of a whole game, which takes as many of these balls as it needs.
+pub fn whole_game(balls: [Ball; 21]) -> List<Int> fails Refusal {
+  var card = Card {}, rolls = List<Int>()
+  for ball in balls {
+    turn = card.next else break
+    pins = if ball is :leave_some(count) { count % turn.standing } else { turn.standing }
+    card.write(turn.roll, pins)
+    rolls.push(pins)
+  }
+
+  rolls
+}
+
 fn spliced(rolls: [Int], roll: Int, removed: Int, added: [Int]) -> List<Int> fails Refusal {
   if roll < 1 or roll - 1 + removed > rolls.size {
     fail :no_such_roll(NoSuchRoll { roll, count: rolls.size })
@@ -124,7 +177,7 @@ test "every tenth frame agrees with the model, after each kind of ninth" {
 // These reach one past each end of what's allowed.
 type AnyPins = Int where -1 <= it <= 11
 type AnyRoll = Int where 0 <= it <= 23
-type Played = Int where 0 <= it <= 10
+pub type Played = Int where 0 <= it <= 10
 type Step = roll(AnyPins) | change(AnyRoll, AnyPins) | insert(AnyRoll, AnyPins) | remove(AnyRoll)
 
 table as_edit(step: Step) -> Edit {

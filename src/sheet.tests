@@ -1,3 +1,5 @@
+import ./model { Ball }
+
 test "a frame that's waiting shows as pending, and so does its total" {
   expect render(Game.of([10, 7, 3, 10, 4])) == """
     Frame  Rolls  Pins    Score    Total
@@ -34,4 +36,19 @@ test "a game with no rolls has only the headings" {
     Next is roll 1 (frame 1, ball 1), with 10 standing.
 
     """
+}
+
+fn expect_model_sheet_after_each(rolls: [Int]) {
+  for count in 0..=rolls.size {
+    expect render(Game.of(rolls[..count])) == model.sheet_for(rolls[..count])
+  }
+}
+
+test "a drawn game prints the model's sheet after every roll" (balls: [Ball; 21]) {
+  expect_model_sheet_after_each(model.whole_game(balls))
+}
+
+test "so do the lowest, highest and longest games" {
+  expect_model_sheet_after_each(each(List.filled(20, 0), List.filled(12, 10), List.filled(21, 5)))
+  expect_model_sheet_after_each(List.filled(18, 0) + [10, 10, 10])
 }
