@@ -1,3 +1,5 @@
+import ./model
+
 test "each command is read as its edit" {
   expect parse("roll 10 7") == [:roll(10), :roll(7)]
   expect parse("change 2 6") == [:change(2, 6)]
@@ -19,13 +21,4 @@ test "a line with a mistake anywhere in it is unreadable" {
   expect parse(each("remove", "remove 1 2")) fails :bad_remove
 }
 
-test "any edits can be typed" (steps: List<Edit>) {
-  typed = steps.map(step => match step {
-    :roll(pins) => "roll {pins}"
-    :change(roll, pins) => "change {roll} {pins}"
-    :insert(roll, pins) => "insert {roll} {pins}"
-    :remove(roll) => "remove {roll}"
-  })
-
-  expect parse(typed.join("; ")) == steps
-}
+test "any edits can be typed" (steps: List<Edit>) { expect parse(model.typed(steps)) == steps }

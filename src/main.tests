@@ -1,12 +1,12 @@
 // These tests run the real main on a simulated machine.
 import server/scenarios { CommandResult, run_command }
+import ./bowling { Edit }
+import ./model { Ball, Played, Step }
 
 fn with_tool(scene: fn()) { scenarios.run(main, autostart: false, scene) }
 
 // What the command prints after lines that leave the game with each of these lists of rolls.
-fn sheets(games: [List<Int>]) -> Text {
-  games.map(rolls => "{sheet.render(Game.of(rolls))}\n").join("")
-}
+fn sheets(games: [List<Int>]) -> Text { games.map(rolls => "{model.sheet_for(rolls)}\n").join("") }
 
 test "the sheet is printed after each line that has a command" with scenarios {
   with_tool(() => {
@@ -29,6 +29,73 @@ test "a refused line gives its reason and changes nothing, and the game goes on"
 
           """,
       }
+  })
+}
+
+// Each of these begins with a command that's fine, and that mustn't be made.
+table Typo  | line: Str              | reason: Str {
+  unknown   | "roll 0; undo"         | "expected roll, change, insert or remove"
+  in_roll   | "roll 0; roll 1 X"     | "expected: roll PINS..."
+  in_change | "roll 0; change 1"     | "expected: change ROLL PINS"
+  in_insert | "roll 0; insert 1 2 3" | "expected: insert ROLL PINS"
+  in_remove | "roll 0; remove"       | "expected: remove ROLL"
+}
+
+type Line = blank | mistyped(Typo) | correction(Step, Step?)
+
+// What's been typed so far, and what the model says that the command does with it.
+data Session {
+  input: Text = "",
+  lines: Int = 0,
+  rolls: List<Int> = [],
+  wanted: CommandResult = CommandResult {},
+}
+
+fn Session.type_line(edit self, line: Str) {
+  @input.add("{line}\n")
+  @lines += 1
+}
+
+fn Session.refuse(edit self, reason: Str) {
+  @wanted.stderr.add("bowl: line {@lines} refused: {reason}\n")
+  @wanted.exit_code = 1
+}
+
+fn Session.type_edits(edit self, steps: [Edit]) {
+  @type_line(model.typed(steps))
+  @rolls = model.corrected(@rolls, steps) catch refusal {
+    @refuse(model.wording_of(refusal))
+    return
+  }
+
+  @wanted.stdout.add(sheets([@rolls]))
+}
+
+test "a drawn session gets the model's sheets, reasons and exit code" (
+  balls: [Ball; 21],
+  unbowled: Played,
+  lines: List<Line>,
+) with scenarios {
+  // Bowl most of a game first, since random edits alone would seldom name a roll that's there.
+  var session = Session {}
+  rolls = model.whole_game(balls)
+  for pins in rolls[..rolls.size - unbowled] { session.type_edits([:roll(pins)]) }
+
+  for line in lines {
+    match line {
+      :blank => session.type_line("")
+      :mistyped(typo) => {
+        session.type_line(typo.line)
+        session.refuse(typo.reason)
+      }
+      :correction(only, none) => session.type_edits([model.as_edit(only)])
+      :correction(first, some(second)) =>
+        session.type_edits([model.as_edit(first), model.as_edit(second)])
+    }
+  }
+
+  with_tool(() => {
+    expect run_command("", input: session.input) == session.wanted
   })
 }
 

@@ -1,5 +1,6 @@
 // Compares the library with a plain model, which calls none of its code. The model keeps a rack of
-// pins, and hands each roll to the frames that are owed it, as a scorer with a pencil would.
+// pins, and hands each roll to the frames that are owed it, as a scorer with a pencil would. The
+// tests of the sheet and the command get their expected text from it too.
 import ./bowling { Edit, Frame, Game, NoSuchRoll, Refusal, Turn }
 
 data Entry { first_roll: Int, rolls: List<Int> = [], points: Int = 0, owed: Int = 2 }
@@ -102,6 +103,32 @@ pub fn sheet_for(rolls: [Int]) -> Text fails Refusal {
   "{sheet}Next is {place(turn)}, with {turn.standing} standing.\n"
 }
 
+// The words that a refusal should be given in.
+pub fn wording_of(refusal: Refusal) -> Text {
+  match refusal {
+    :no_such_roll(NoSuchRoll { roll, count }) =>
+      "there's no roll {roll} in a game of {count} roll{if count == 1 { "" } else { "s" }}"
+    :impossible(:negative_pins(turn, pins)) => "{place(turn)} can't knock down {pins} pins"
+    :impossible(:too_many_pins(turn, pins)) =>
+      "{place(turn)} would knock down {pins} pins with only {turn.standing} standing"
+    :impossible(:unearned_third_roll(roll)) =>
+      "roll {roll} would be a third roll in the tenth frame, which has no strike or spare"
+    :impossible(:fourth_roll(roll)) => "roll {roll} would be a fourth roll in the tenth frame"
+  }
+}
+
+// The line that a scorekeeper would type for these edits.
+pub fn typed(steps: [Edit]) -> Text {
+  steps
+    .map(step => match step {
+      :roll(pins) => "roll {pins}"
+      :change(roll, pins) => "change {roll} {pins}"
+      :insert(roll, pins) => "insert {roll} {pins}"
+      :remove(roll) => "remove {roll}"
+    })
+    .join("; ")
+}
+
 fn place(turn: Turn) -> Text { "roll {turn.roll} (frame {turn.frame}, ball {turn.ball})" }
 
 // A drawn ball. `clear` knocks down all that's standing, so that strikes and spares are common.
@@ -128,7 +155,7 @@ fn spliced(rolls: [Int], roll: Int, removed: Int, added: [Int]) -> List<Int> fai
   rolls[..roll - 1] + added + rolls[roll - 1 + removed..]
 }
 
-fn corrected(rolls: [Int], steps: [Edit]) -> List<Int> fails Refusal {
+pub fn corrected(rolls: [Int], steps: [Edit]) -> List<Int> fails Refusal {
   var draft = copy rolls
   for step in steps {
     draft = match step {
@@ -157,6 +184,7 @@ fn compare(edit game: Game, steps: [Edit]) {
 
   card = card_for(wanted)
   expect refusal == wanted_refusal
+  expect refusal.map(reason => "{reason}") == wanted_refusal.map(reason => wording_of(reason))
   expect game.rolls == wanted
   expect game.frames() == card.frames()
   expect game.next_turn() == card.next
@@ -178,9 +206,14 @@ test "every tenth frame agrees with the model, after each kind of ninth" {
 type AnyPins = Int where -1 <= it <= 11
 type AnyRoll = Int where 0 <= it <= 23
 pub type Played = Int where 0 <= it <= 10
-type Step = roll(AnyPins) | change(AnyRoll, AnyPins) | insert(AnyRoll, AnyPins) | remove(AnyRoll)
 
-table as_edit(step: Step) -> Edit {
+pub type Step =
+  | roll(AnyPins)
+  | change(AnyRoll, AnyPins)
+  | insert(AnyRoll, AnyPins)
+  | remove(AnyRoll)
+
+pub table as_edit(step: Step) -> Edit {
   :roll(pins)         => :roll(pins)
   :change(roll, pins) => :change(roll, pins)
   :insert(roll, pins) => :insert(roll, pins)
