@@ -12,6 +12,16 @@ test "semicolons join commands, and spacing doesn't matter" {
   expect parse(each("", "  ", ";")).is_empty()
 }
 
+test "a number may have a sign or leading zeros" {
+  expect parse("roll +5 007 -0 -1") == [:roll(5), :roll(7), :roll(0), :roll(-1)]
+  expect parse(each("roll -", "roll +", "roll --1", "roll 1e1", "roll 0x1")) fails :bad_roll
+}
+
+test "the first unreadable command gives the reason" {
+  expect parse("roll 1; remove; undo") fails :bad_remove
+  expect parse("ROLL 1; remove") fails :unknown_command
+}
+
 test "a line with a mistake anywhere in it is unreadable" {
   expect parse(each("bowl 3", "7", "roll 3; undo")) fails :unknown_command
   expect parse([0xff, ' ', '1']) fails :unknown_command

@@ -41,6 +41,17 @@ expect_exit 1 "$PROGRAM" < in
 diff expected out
 expect_text err 'line 2 refused: roll 2 (frame 1, ball 2) would knock down 8 pins with only 3 standing'
 
+# Each line is answered in its turn, so a reason comes between the sheets on either side of it.
+"$PROGRAM" < in > both 2>&1 || [ $? = 1 ]
+{ sed -n '1,6p' expected; cat err; sed '1,6d' expected; } | diff - both
+
+# A sheet that can't be written isn't lost in silence.
+if [ -c /dev/full ]; then
+  echo 'roll 1' > in
+  expect_exit 2 sh -c '"$PROGRAM" < in > /dev/full'
+  expect_text err 'bowl: '
+fi
+
 # A long session: the longest game, and then 20,000 corrections.
 {
   echo 'roll 5 5 5 5 5 5 5 5 5 5 5 5 5 5 5 5 5 5 5 5 5'
