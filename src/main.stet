@@ -34,6 +34,8 @@ spec fn after_line(rolls: [Int], line: [u8]) -> [Int]? {
 fn respond(edit game: Game, line: [u8]) -> Text fails Refused {
   spec wanted = after_line(old game.rolls, line)
 
+  claim never panics
+
   // Every line that asks for a possible game is accepted, and gets just that game.
   claim succeeds == (wanted is some(rolls) and rulebook.is_possible(rolls))
   claim if succeeds { wanted is some(rolls) and game.rolls == rolls }
