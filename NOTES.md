@@ -17,7 +17,9 @@
    I've seen a score, only a correction can change it.
 4. A correction does just what I asked, and the game then scores as if I'd entered it right the
    first time.
-5. A refused edit tells me why, and changes nothing.
+5. A refused edit tells me why, truthfully, and changes nothing.
+6. What I'm shown is my game: the sheet's roll numbers, pins, scores and totals, and the roll that's
+   due next.
 
 ## Other rules that a user would notice
 - The sheet lists only the frames that have begun. A strike is typed and shown as 10, not X.
@@ -26,4 +28,9 @@
 - In a correction of several edits, each one numbers the rolls as the edit before it left them.
 - A refusal names the first impossible roll, by its number in the game as it would have been. That
   may be a later roll than the one that was edited.
-- Blank lines print nothing, but they count in the line numbers of messages.
+- If a line has several faults, its reason is the first command that can't be read, or else the first
+  edit that names a missing roll, or else the first impossible roll.
+- Commands are in lower case. A number is decimal, may have a sign or leading zeros, and is
+  unreadable if it doesn't fit in 64 bits.
+- An empty command, as after a final `;`, is ignored. Lines with no commands print nothing, but they
+  count in the line numbers of messages.

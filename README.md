@@ -69,19 +69,45 @@ These hold for every call to the library, against the rules as src/rulebook.stet
 
 - A game is always one that could really be bowled. An edit is accepted exactly when the roll that
   it names is there and the result is such a game.
-- An accepted edit changes the rolls just as asked, and a refused one changes nothing.
+- A new game has no rolls. An accepted edit changes the rolls just as asked, and a refused one
+  changes nothing.
+- A refusal's reason is true. It names either the first roll asked for that isn't there, with how
+  many there were, or the first impossible roll and what's wrong with it. Any frame, ball and pins
+  that it gives are that roll's.
 - Each frame has the rolls, points and running total that the rules give, and is pending exactly
   while a roll that it counts is missing.
 - Scores depend only on the rolls, and any game can be entered a roll at a time. So a corrected game
   scores the same as one entered correctly from the start.
 - No frame scores over 30 and no game over 300. A finished game has nothing pending, and bowling on
   never changes a score that has settled.
-- There's no next turn exactly when the game has all its rolls.
+- There's no next turn exactly when the game has all its rolls. Otherwise it has the right roll
+  number, frame, ball and standing pins: a roll is accepted exactly when it knocks down from none to
+  all of those pins, and it lands in that frame as that ball.
 - No call panics.
+
+These hold for every line that the command answers (`respond` in src/main.stet), against the
+commands as src/grammar.stet states them:
+
+- A line is accepted exactly when it can be read, the rolls that it names are there and the result
+  is a possible game. It then makes just the edits that were typed, in order.
+- An accepted line is answered with the sheet of the game as it now is, unless it has no commands.
+- The sheet has a row for each frame that has begun. Its cells hold the frame's number, roll
+  numbers, pins, score and total, with "pending" for the last two exactly while the frame is.
+- A refused line changes nothing. It's given the message for its first unreadable command, or else
+  the one for a reason that's true, as above.
+- Working out the answer never panics.
+
+The proofs take the rulebook and the grammar to be right, and rely on Stet's own libraries. None of
+these rules is checked at run time in place of a proof.
 
 ## What's only tested
 
-- Which reason a refusal gives, and the next turn's frame, ball and standing pins. These, and the
-  scores, are compared with a plain model on every tenth frame and on generated corrections.
-- The command: reading lines, the sheet's layout, the messages and the exit codes. It's proved only
-  that a line which it refuses leaves the game as it was.
+- Putting things into words: each reason's message, the sheet's last line, and lining its cells up
+  in columns.
+- The loop in `main`: splitting the input into lines, keeping the game between them, printing each
+  answer, the line numbers in messages, and the exit codes.
+
+Both are compared with src/model.tests, a plain model that keeps its own score and writes its own
+sheets and messages, on drawn games and on drawn sessions of the whole command. The model also
+checks the library on every tenth frame and on drawn corrections. test/run.sh tries the built
+program on long input, and on input and output that fail.

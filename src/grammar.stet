@@ -1,5 +1,6 @@
-// What a typed line means, written from README.md for the command's claims to be proved against.
-// None of this runs, and it shares no code with the parser, so that one slip can't change both.
+// What a typed line means, as README.md and NOTES.md give it, for the command's claims to be proved
+// against. None of this runs, and it shares no code with the parser, so that one slip can't change
+// both.
 import ./bowling { Edit }
 import ./commands { Unreadable }
 
