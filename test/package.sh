@@ -7,10 +7,56 @@ stet new caller tool empty
 cd caller
 stet add "$library" lanes/bowling
 
+# This reaches every type, function, case and field that the library offers, and prints each reason.
 cat > src/main.stet <<'END'
-import lanes/bowling { Game }
+import lanes/bowling { Edit, Frame, Game, Impossible, NoSuchRoll, Refusal, Score, Turn }
 
-fn main() { Console.print("{Game.of([10, 8, 1]).frames().size} frames") }
+fn show_score(score: Score) -> Text {
+  match score {
+    :pending => "pending"
+    :settled(points, total) => "{points}/{total}"
+  }
+}
+
+fn show_frame(frame: Frame) -> Text {
+  "{frame.first_roll} {frame.rolls} {show_score(frame.score)}"
+}
+
+fn show_turn(turn: Turn) -> Text { "{turn.roll} {turn.frame} {turn.ball} {turn.standing}" }
+
+fn show_impossible(reason: Impossible) -> Text {
+  match reason {
+    :negative_pins(turn, pins) | :too_many_pins(turn, pins) => "{show_turn(turn)} {pins}"
+    :unearned_third_roll(roll) | :fourth_roll(roll) => "{roll}"
+  }
+}
+
+fn show_refusal(refusal: Refusal) -> Text {
+  match refusal {
+    :no_such_roll(NoSuchRoll { roll, count }) => "{roll} {count}: {refusal}"
+    :impossible(reason) => "{show_impossible(reason)}: {refusal}"
+  }
+}
+
+fn main() {
+  var game = Game.new()
+  game.apply_all([:roll(10), :roll(8), :roll(1), :roll(10)])
+  for step in [Edit.change(1, 7), :remove(5)] {
+    game.apply(step) catch refusal { Console.print(show_refusal(refusal)) }
+  }
+
+  game.apply_all([:change(1, 7), :insert(2, 3)])
+  for frame in Game.of(game.rolls).frames() { Console.print(show_frame(frame)) }
+  if game.next_turn() is some(turn) { Console.print(show_turn(turn)) }
+}
+END
+cat > expected <<'END'
+2 1 2 3 8: roll 2 (frame 1, ball 2) would knock down 8 pins with only 3 standing
+5 4: there's no roll 5 in a game of 4 rolls
+1 [7, 3] 18/18
+3 [8, 1] 9/27
+5 [10] pending
+6 4 1 10
 END
 stet run > out
-echo '2 frames' | diff - out
+diff expected out
