@@ -40,10 +40,11 @@ code is 1 if any line was refused, and 2 for a bad argument or if input or outpu
 
 ## The library
 
-src/bowling.stet is all that a caller imports. From another file in src/:
+bowling.stet is all that a caller imports. In your own project, run `stet add DIR lanes/bowling`,
+where DIR is this folder and `lanes` is any name that you like. Then:
 
 ```stet
-import ./bowling { Game }
+import lanes/bowling { Game }
 
 fn main() {
   var game = Game.of([10, 8, 1])  // or Game.new()
@@ -110,4 +111,5 @@ these rules is checked at run time in place of a proof.
 Both are compared with src/model.tests, a plain model that keeps its own score and writes its own
 sheets and messages, on drawn games and on drawn sessions of the whole command. The model also
 checks the library on every tenth frame and on drawn corrections. test/run.sh tries the built
-program on long input, and on input and output that fail.
+program on long input, and on input and output that fail. test/package.sh uses the library from
+another project.

@@ -1,5 +1,5 @@
 // Reads the lines that a scorekeeper types.
-import ./bowling { Edit }
+import ../bowling { Edit }
 import ./grammar
 
 pub table Unreadable | message: Str {

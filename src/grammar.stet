@@ -1,7 +1,7 @@
 // What a typed line means, as README.md and NOTES.md give it, for the command's claims to be proved
 // against. None of this runs, and it shares no code with the parser, so that one slip can't change
 // both.
-import ./bowling { Edit }
+import ../bowling { Edit }
 import ./commands { Unreadable }
 
 // The edits of each command in turn. The first command that can't be read fails the whole line.

@@ -2,7 +2,7 @@
 import cli
 import io
 import system
-import ./bowling { Game }
+import ../bowling { Game }
 import ./commands
 import ./edits
 import ./grammar

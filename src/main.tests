@@ -1,6 +1,6 @@
 // These tests run the real main on a simulated machine.
 import server/scenarios { CommandResult, run_command }
-import ./bowling { Edit }
+import ../bowling { Edit }
 import ./model { Ball, Played, Step }
 
 fn with_tool(scene: fn()) { scenarios.run(main, autostart: false, scene) }

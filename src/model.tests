@@ -1,7 +1,7 @@
 // Compares the library with a plain model, which calls none of its code. The model keeps a rack of
 // pins, and hands each roll to the frames that are owed it, as a scorer with a pencil would. The
 // tests of the sheet and the command get their expected text from it too.
-import ./bowling { Edit, Frame, Game, NoSuchRoll, Refusal, Turn }
+import ../bowling { Edit, Frame, Game, NoSuchRoll, Refusal, Turn }
 
 data Entry { first_roll: Int, rolls: List<Int> = [], points: Int = 0, owed: Int = 2 }
 

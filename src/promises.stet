@@ -1,6 +1,6 @@
 // What must never happen to a bowler, whatever the rulebook says. If a mistake in the rulebook were
 // copied into the library, their claims would still agree, but these would be likely to fail.
-import ./bowling { Game }
+import ../bowling { Game }
 import ./rulebook
 
 pub proof fn no_score_is_out_of_range(game: Game) {

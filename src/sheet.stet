@@ -1,6 +1,6 @@
 // Lays a game out as text, with the roll numbers that a correction needs.
 import unicode
-import ./bowling { Frame, Game }
+import ../bowling { Frame, Game }
 import ./rulebook
 
 // Returns a row for each frame that has begun, and then a line that says what comes next.

@@ -1,12 +1,14 @@
 // Records a game of ten-pin bowling, and scores it as its rolls are entered and corrected. This is
 // the only module that a caller needs.
 
+pub module
+
 must not panic
 
-import ./edits
-import ./lane
-import ./rulebook
-import ./scoring
+import ./src/edits
+import ./src/lane
+import ./src/rulebook
+import ./src/scoring
 
 pub type Edit = edits.Edit
 pub type Frame = scoring.Frame
