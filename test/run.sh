@@ -65,6 +65,18 @@ awk 'BEGIN { printf "roll"; for (i = 0; i < 1000000; i++) printf " 0"; print "" 
 expect_exit 1 "$PROGRAM" < in
 expect_text err 'roll 21 would be a third roll'
 
+# One correction that enters a million rolls and takes all but the last two out again, from the
+# front. It needs well under a second.
+awk 'BEGIN {
+  printf "roll"
+  for (i = 0; i < 1000000; i++) printf " 0"
+  printf " 3 4"
+  for (i = 0; i < 1000000; i++) printf "; remove 1"
+  print ""
+}' > in
+expect_exit 0 timeout 20 "$PROGRAM" < in
+expect_text out '    1  1-2    3 4       7      7'
+
 # A folder can't be read.
 expect_exit 2 "$PROGRAM" < .
 
