@@ -40,11 +40,11 @@ code is 1 if any line was refused, and 2 for a bad argument or if input or outpu
 
 ## The library
 
-bowling.stet is all that a caller imports. In your own project, run `stet add DIR lanes/bowling`,
-where DIR is this folder and `lanes` is any name that you like. Then:
+bowling.stet is all that a caller imports. In your own project, run `stet add DIR local/bowling`,
+where DIR is this folder. Then:
 
 ```stet
-import lanes/bowling { Game }
+import local/bowling { Game }
 
 fn main() {
   var game = Game.of([10, 8, 1])  // or Game.new()

@@ -5,11 +5,11 @@ set -eu
 library=$(cd "$(dirname "$0")/.." && pwd)
 stet new caller tool empty
 cd caller
-stet add "$library" lanes/bowling
+stet add "$library" local/bowling
 
 # This reaches every type, function, case and field that the library offers, and prints each reason.
 cat > src/main.stet <<'END'
-import lanes/bowling { Edit, Frame, Game, Impossible, NoSuchRoll, Refusal, Score, Turn }
+import local/bowling { Edit, Frame, Game, Impossible, NoSuchRoll, Refusal, Score, Turn }
 
 fn show_score(score: Score) -> Text {
   match score {
