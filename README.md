@@ -84,7 +84,7 @@ These hold for every call to the library, against the rules as src/rulebook.stet
 - There's no next turn exactly when the game has all its rolls. Otherwise it has the right roll
   number, frame, ball and standing pins: a roll is accepted exactly when it knocks down from none to
   all of those pins, and it lands in that frame as that ball.
-- No call panics.
+- No call panics, and the work of a correction grows only in proportion to its number of edits.
 
 These hold for every line that the command answers (`respond` in src/main.stet), against the
 commands as src/grammar.stet states them:

@@ -87,7 +87,9 @@ pub fn Game.apply_all(edit self, steps: [Edit]) fails Refusal {
   // However many edits a caller passes, and wherever they fall, each adds only a little work.
   claim cost.steps() <= 100 * steps.size + 1000
 
-  draft = edits.edited(@rolls, steps) catch e { fail :no_such_roll(e) }
+  // A game that has too many rolls goes wrong no later than the one after the most it could have.
+  draft = edits.edited(@rolls, steps, limit: lane.most_rolls + 1) catch e { fail :no_such_roll(e) }
+  proof lane.later_rolls_change_no_reason(draft, wanted else [])
   self = Game.of(draft) catch e { fail :impossible(e) }
 }
 

@@ -128,3 +128,17 @@ test "if one of several edits is refused, none is made" {
   expect game.apply_all([:roll(6), :roll(5)]) fails :impossible(:too_many_pins(_, 5))
   expect game.rolls == [3, 4]
 }
+
+test "partway through a correction, there may be more rolls than any game has" {
+  var game = Game.new()
+  padding = List.filled(30, Edit.insert(1, 0))
+  game.apply_all([Edit.roll(3), :roll(4)] + padding + List.filled(30, Edit.remove(1)))
+  expect game.rolls == [3, 4]
+
+  expect game.apply_all(padding + [Edit.remove(33)]) fails :no_such_roll(NoSuchRoll {
+    roll: 33,
+    count: 32,
+  })
+
+  expect game.apply_all(List.filled(30, Edit.insert(1, 5))) fails :impossible(:fourth_roll(22))
+}

@@ -1,4 +1,5 @@
 // The edits that can be made to a list of rolls. These know nothing of bowling.
+import cost
 
 // Rolls are numbered from 1 through the whole game. An inserted roll gets the number that's given,
 // which may be one past the last.
@@ -37,20 +38,13 @@ pub spec fn is_missing(reason: NoSuchRoll, rolls: [Int], step: Edit) -> Bool {
     and after_edit(rolls, step) is none
 }
 
-fn Edit.apply_to(self, edit rolls: List<Int>) fails NoSuchRoll {
-  claim succeeds == (after_edit(old rolls, self) is not none)
-  claim if succeeds {
-    after_edit(old rolls, self) is some(wanted) and rolls == wanted
-  }
-
-  claim if fails reason { is_missing(reason, old rolls, self) }
-
-  count = rolls.size
+// Returns how many rolls there are after this edit, if there were `count` before it.
+fn Edit.count_after(self, count: Size) -> Int fails NoSuchRoll {
   match self {
-    :roll(pins) => rolls.push(pins)
-    :change(roll, pins) if 1 <= roll <= count => rolls[roll - 1] = pins
-    :insert(roll, pins) if 1 <= roll <= count + 1 => rolls.insert(roll - 1, pins)
-    :remove(roll) if 1 <= roll <= count => _ = rolls.remove(roll - 1)
+    :roll(_) => count + 1
+    :change(roll, _) if 1 <= roll <= count => count
+    :insert(roll, _) if 1 <= roll <= count + 1 => count + 1
+    :remove(roll) if 1 <= roll <= count => count - 1
     :change(roll, _) | :insert(roll, _) | :remove(roll) => fail NoSuchRoll { roll, count }
   }
 }
@@ -68,21 +62,62 @@ pub spec fn is_true_reason(reason: NoSuchRoll, rolls: [Int], steps: [Edit]) -> B
   }
 }
 
-// Returns a copy of the rolls with the edits made in order.
-pub fn edited(rolls: [Int], steps: [Edit]) -> List<Int> fails NoSuchRoll {
+// Returns the rolls that the edits leave, or the first `limit` of them if there are more.
+//
+// Making each edit on a list would shift the rolls after it, and a long correction would then take
+// quadratic time. So this only counts the rolls, and then looks up where each one came from.
+pub fn edited(rolls: [Int], steps: [Edit], limit: Size) -> List<Int> fails NoSuchRoll {
   claim succeeds == (after_edits(rolls, steps) is not none)
   claim if succeeds {
-    after_edits(rolls, steps) is some(wanted) and result == wanted
+    after_edits(rolls, steps) is some(wanted) and result == wanted[..min(limit, wanted.size)]
   }
 
   claim if fails reason { is_true_reason(reason, rolls, steps) }
+  claim cost.steps() <= (limit + 1) * (steps.size + 10)
 
-  var draft = copy rolls
+  var count = rolls.size
   for at, step in steps {
-    invariant after_edits(rolls, steps[..at]) is some(so_far) and draft == so_far
+    invariant after_edits(rolls, steps[..at]) is some(so_far) and count == so_far.size
+    invariant count <= rolls.size + at
 
-    step.apply_to(edit draft)
+    count = step.count_after(count)
   }
 
-  draft
+  List.filled_by(min(limit, count), at => pins_after(rolls, steps, count, at + 1))
+}
+
+// Returns the pins of roll number `roll`, among the `count` that the edits leave. It follows that
+// roll back through the edits, to the one that gave it its pins or else to its place in `rolls`.
+fn pins_after(rolls: [Int], steps: [Edit], count: Size, roll: Int) -> Int {
+  proved require after_edits(rolls, steps) is some(wanted) and 1 <= roll <= count == wanted.size
+  claim after_edits(rolls, steps) is some(wanted) and result == wanted[roll - 1]
+  claim cost.steps() <= steps.size + 1
+
+  var number = roll, last = Int(count)
+  for at, step in reverse steps {
+    invariant after_edits(rolls, steps[..at]) is some(so_far)
+      and 1 <= number <= last == so_far.size
+      and after_edits(rolls, steps) is some(wanted)
+      and so_far[number - 1] == wanted[roll - 1]
+    invariant last <= count + steps.size - at
+
+    match step {
+      :roll(pins) => {
+        if number == last { return pins }
+        last -= 1
+      }
+      :change(changed, pins) => if number == changed { return pins }
+      :insert(inserted, pins) => {
+        if number == inserted { return pins }
+        if number > inserted { number -= 1 }
+        last -= 1
+      }
+      :remove(removed) => {
+        if number >= removed { number += 1 }
+        last += 1
+      }
+    }
+  }
+
+  rolls[number - 1]
 }

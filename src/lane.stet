@@ -4,6 +4,7 @@ import ./rulebook
 
 pub const all_pins = 10
 pub const last_frame = 10
+pub const most_rolls = 21
 
 // A place in the game. `roll` counts through the whole game and `ball` within the frame, from 1.
 pub data Turn { roll: Int, frame: Int, ball: Int, standing: Int }
@@ -49,6 +50,23 @@ spec fn is_first_impossible(roll: Int, rolls: [Int]) -> Bool {
   1 <= roll <= rolls.size
     and rulebook.is_possible(rolls[..roll - 1])
     and not rulebook.is_possible(rolls[..roll])
+}
+
+// What's wrong with the beginning of a game is still what's wrong with it, whatever follows.
+pub proof fn later_rolls_change_no_reason(prefix: [Int], rolls: [Int]) {
+  require prefix.is_prefix_of(rolls)
+  claim every reason: Impossible {
+    if is_true_reason(reason, prefix) { is_true_reason(reason, rolls) }
+  }
+
+  prove every frame in 1..=10 { begins_alike(prefix, rolls, frame) }
+}
+
+spec fn begins_alike(prefix: [Int], rolls: [Int], frame: Int) -> Bool {
+  start = rulebook.frame_start(prefix, frame)
+  if min(start, rulebook.frame_start(rolls, frame)) <= prefix.size {
+    start == rulebook.frame_start(rolls, frame)
+  }
 }
 
 Impossible is Shown {
