@@ -78,7 +78,6 @@ pub fn edited(rolls: [Int], steps: [Edit], limit: Size) -> List<Int> fails NoSuc
   var count = rolls.size
   for at, step in steps {
     invariant after_edits(rolls, steps[..at]) is some(so_far) and count == so_far.size
-    invariant count <= rolls.size + at
 
     count = step.count_after(count)
   }
@@ -99,7 +98,6 @@ fn pins_after(rolls: [Int], steps: [Edit], count: Size, roll: Int) -> Int {
       and 1 <= number <= last == so_far.size
       and after_edits(rolls, steps) is some(wanted)
       and so_far[number - 1] == wanted[roll - 1]
-    invariant last <= count + steps.size - at
 
     match step {
       :roll(pins) => {
