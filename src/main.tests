@@ -106,6 +106,15 @@ test "the help lists the commands, and there are no other arguments" with scenar
   })
 }
 
+test "the help shows truly how joined commands number the rolls" with scenarios {
+  with_tool(() => {
+    example = "remove 1; remove 1"
+    expect run_command("--help").stdout.contains("{example} takes out the first two")
+    expect run_command("", input: "roll 1 2 3 4\n{example}\n")
+      == CommandResult { stdout: sheets([[1, 2, 3, 4], [3, 4]]) }
+  })
+}
+
 test "any line is answered or refused" (line: List<u8>) {
   var game = Game.of([10, 3])
   _ = respond(edit game, line) catch refused {
