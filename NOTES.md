@@ -25,7 +25,6 @@
 - The sheet lists only the frames that have begun. A strike is typed and shown as 10, not X.
 - A finished game can still be corrected, and a correction may leave it unfinished again.
 - `insert` may name the number just past the last roll, and then does what `roll` does.
-- In a correction of several edits, each one numbers the rolls as the edit before it left them.
 - A refusal names the first impossible roll, by its number in the game as it would have been. That
   may be a later roll than the one that was edited.
 - If a line has several faults, its reason is the first command that can't be read, or else the first

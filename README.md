@@ -17,7 +17,8 @@ the score sheet after each line that it accepts. Nothing is saved.
 
 ROLL counts from 1 through the whole game, as in the sheet's Rolls column. Commands that are joined
 by `;` are one correction: they're made in order, and only the end result has to be a possible game.
-Here the first strike was really 7 and 3:
+Each numbers the rolls as the one before it left them, so `remove 1; remove 1` takes out the first
+two. Here the first strike was really 7 and 3:
 
 ```text
 $ printf 'roll 10 8 1 10\nchange 1 7\nchange 1 7; insert 2 3\n' | tmp/main

@@ -17,7 +17,9 @@ import ./sheet
 //   insert ROLL PINS  add a roll that was missed, which becomes number ROLL
 //   remove ROLL       take a roll out
 //
-// ROLL is a roll's number on the sheet. Commands that are joined by ; are made as one correction.
+// ROLL is a roll's number on the sheet. Commands that are joined by ; are made as one correction,
+// and each numbers the rolls as the one before it left them. So after a remove or an insert, later
+// rolls have new numbers: remove 1; remove 1 takes out the first two.
 // A line that's refused changes nothing.
 data Options {}
 
