@@ -31,5 +31,8 @@
   edit that names a missing roll, or else the first impossible roll.
 - Commands are in lower case. A number is decimal, may have a sign or leading zeros, and is
   unreadable if it doesn't fit in 64 bits.
+- A last line with no line ending is read like any other, even if it was cut short.
+- If standard error can't be written, the reasons are lost, but the game goes on and a refused line
+  still makes the exit code 1.
 - An empty command, as after a final `;`, is ignored. Lines with no commands print nothing, but they
   count in the line numbers of messages.

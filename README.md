@@ -37,7 +37,8 @@ Next is roll 6 (frame 4, ball 1), with 10 standing.
 ```
 
 A refused line changes nothing. Its reason goes to standard error, and the game goes on. The exit
-code is 1 if any line was refused, and 2 for a bad argument or if input or output failed.
+code is 1 if any line was refused, and 2 for a bad argument, input that can't be read or a sheet
+that can't be written.
 
 ## The library
 
