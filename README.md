@@ -93,9 +93,11 @@ commands as src/grammar.stet states them:
 
 - A line is accepted exactly when it can be read, the rolls that it names are there and the result
   is a possible game. It then makes just the edits that were typed, in order.
-- An accepted line is answered with the sheet of the game as it now is, unless it has no commands.
-- The sheet has a row for each frame that has begun. Its cells hold the frame's number, roll
-  numbers, pins, score and total, with "pending" for the last two exactly while the frame is.
+- After an accepted line, unless it has no commands, the game as it now is goes to be laid out as
+  the sheet.
+- The cells that are worked out for a game's sheet have a row for each frame that has begun. They
+  hold the frame's number, roll numbers, pins, score and total, with "pending" for the last two
+  exactly while the frame is. That the printed sheet shows those cells is only tested.
 - A refused line changes nothing. It's given the message for its first unreadable command, or else
   the one for a reason that's true, as above.
 - Working out the answer never panics.
@@ -105,8 +107,8 @@ these rules is checked at run time in place of a proof.
 
 ## What's only tested
 
-- Putting things into words: each reason's message, the sheet's last line, and lining its cells up
-  in columns.
+- Putting things into words: each reason's message, the sheet's last line, and turning the game's
+  cells into the printed sheet, with every row there and the columns lined up.
 - The loop in `main`: splitting the input into lines, keeping the game between them, printing each
   answer, the line numbers in messages, and the exit codes.
 
