@@ -3,12 +3,18 @@
 ## Open questions about the spec
 - **Does an edit move later rolls into other frames?** We say yes. A game is a list of rolls, so
   changing a strike to a 7 makes the next roll that frame's second. If the rolls then don't fit, the
-  edit is refused. No roll is ever dropped or made up to make them fit.
+  edit is refused. No roll is ever dropped or made up to make them fit. If they happen to fit, there's
+  no warning: after `roll 7 2 4 4 3 3`, `change 1 10` moves the 2 into frame 2 and shifts every later
+  frame, where `change 1 10; remove 2` may have been meant. The alternative is to edit by frame.
 - **What if one mistake takes two edits to mend?** A strike that was really 7 and 3 may leave an
   impossible game after either edit alone. So several edits can be made as one correction, and only
-  the game at the end of them has to be possible.
+  the game at the end of them has to be possible. Each numbers the rolls as the one before it left
+  them, so `remove 1; remove 2` takes out the sheet's rolls 1 and 3. The alternative is for all of
+  them to use the numbers on the last sheet.
 - **Is a half-bowled frame pending?** The spec only says so of a frame that waits on bonus rolls. We
   show both as pending, since neither has a score yet.
+- **Should the command keep a game between runs?** We say no, so Ctrl-C loses it, and it has to be
+  typed again from the last sheet. The alternative is to save it in a file.
 
 ## What must always hold
 1. The game on record is one that could really be bowled, and no such game is refused.
