@@ -3,9 +3,10 @@
 ## Open questions about the spec
 - **Does an edit move later rolls into other frames?** We say yes. A game is a list of rolls, so
   changing a strike to a 7 makes the next roll that frame's second. If the rolls then don't fit, the
-  edit is refused. No roll is ever dropped or made up to make them fit. If they happen to fit, there's
-  no warning: after `roll 7 2 4 4 3 3`, `change 1 10` moves the 2 into frame 2 and shifts every later
-  frame, where `change 1 10; remove 2` may have been meant. The alternative is to edit by frame.
+  edit is refused. No roll is ever dropped or made up to make them fit. If they happen to fit,
+  there's no warning: after `roll 7 2 4 4 3 3`, `change 1 10` moves the 2 into frame 2 and shifts
+  every later frame, where `change 1 10; remove 2` may have been meant. The alternative is to edit
+  by frame.
 - **What if one mistake takes two edits to mend?** A strike that was really 7 and 3 may leave an
   impossible game after either edit alone. So several edits can be made as one correction, and only
   the game at the end of them has to be possible. Each numbers the rolls as the one before it left

@@ -86,7 +86,7 @@ These hold for every call to the library, against the rules as src/rulebook.stet
 - There's no next turn exactly when the game has all its rolls. Otherwise it has the right roll
   number, frame, ball and standing pins: a roll is accepted exactly when it knocks down from none to
   all of those pins, and it lands in that frame as that ball.
-- No call panics, and the work of a correction grows only in proportion to its number of edits.
+- No call panics.
 
 These hold for every line that the command answers (`respond` in src/main.stet), against the
 commands as src/grammar.stet states them:
@@ -115,5 +115,6 @@ these rules is checked at run time in place of a proof.
 Both are compared with src/model.tests, a plain model that keeps its own score and writes its own
 sheets and messages, on drawn games and on drawn sessions of the whole command. The model also
 checks the library on every tenth frame and on drawn corrections. test/run.sh tries the built
-program on long input, and on input and output that fail. test/package.sh uses the library from
-another project.
+program on long input, and on input and output that fail. It also checks that a million edits in one
+correction are answered quickly, wherever they fall. test/package.sh uses the library from another
+project.

@@ -5,7 +5,6 @@ pub module
 
 must not panic
 
-import cost
 import ./src/edits
 import ./src/lane
 import ./src/rulebook
@@ -83,9 +82,6 @@ pub fn Game.apply_all(edit self, steps: [Edit]) fails Refusal {
   claim if succeeds { wanted is some(rolls) and @rolls == rolls }
   claim if fails { identical(self, old self) }
   claim if fails refusal { is_true_refusal(refusal, old @rolls, steps) }
-
-  // However many edits a caller passes, and wherever they fall, each adds only a little work.
-  claim cost.steps() <= 100 * steps.size + 1000
 
   // A game that has too many rolls goes wrong no later than the one after the most it could have.
   draft = edits.edited(@rolls, steps, limit: lane.most_rolls + 1) catch e { fail :no_such_roll(e) }

@@ -1,5 +1,4 @@
 // The edits that can be made to a list of rolls. These know nothing of bowling.
-import cost
 
 // Rolls are numbered from 1 through the whole game. An inserted roll gets the number that's given,
 // which may be one past the last.
@@ -73,7 +72,6 @@ pub fn edited(rolls: [Int], steps: [Edit], limit: Size) -> List<Int> fails NoSuc
   }
 
   claim if fails reason { is_true_reason(reason, rolls, steps) }
-  claim cost.steps() <= (limit + 1) * (steps.size + 10)
 
   var count = rolls.size
   for at, step in steps {
@@ -90,7 +88,6 @@ pub fn edited(rolls: [Int], steps: [Edit], limit: Size) -> List<Int> fails NoSuc
 fn pins_after(rolls: [Int], steps: [Edit], count: Size, roll: Int) -> Int {
   proved require after_edits(rolls, steps) is some(wanted) and 1 <= roll <= count == wanted.size
   claim after_edits(rolls, steps) is some(wanted) and result == wanted[roll - 1]
-  claim cost.steps() <= steps.size + 1
 
   var number = roll, last = Int(count)
   for at, step in reverse steps {

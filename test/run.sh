@@ -82,6 +82,20 @@ awk 'BEGIN {
 expect_exit 0 timeout 20 "$PROGRAM" < in
 expect_text out '    1  1-2    3 4       7      7'
 
+# Each kind of correction is as quick, at the front of two million rolls or further in.
+for edit in 'change %d 0' 'insert %d 0' 'remove %d'; do
+  for roll in 1 500000 1000000; do
+    awk -v edit="; $edit" -v roll="$roll" 'BEGIN {
+      printf "roll"
+      for (i = 0; i < 2000000; i++) printf " 0"
+      for (i = 0; i < 1000000; i++) printf edit, roll
+      print ""
+    }' > in
+    expect_exit 1 timeout 20 "$PROGRAM" < in
+    expect_text err 'roll 21 would be a third roll'
+  done
+done
+
 # A folder can't be read.
 expect_exit 2 "$PROGRAM" < .
 
