@@ -1,21 +1,10 @@
 # Notes
 
 ## Open questions about the spec
-- **Does an edit move later rolls into other frames?** We say yes. A game is a list of rolls, so
-  changing a strike to a 7 makes the next roll that frame's second. If the rolls then don't fit, the
-  edit is refused. No roll is ever dropped or made up to make them fit. If they happen to fit,
-  there's no warning: after `roll 7 2 4 4 3 3`, `change 1 10` moves the 2 into frame 2 and shifts
-  every later frame, where `change 1 10; remove 2` may have been meant. The alternative is to edit
-  by frame.
-- **What if one mistake takes two edits to mend?** A strike that was really 7 and 3 may leave an
-  impossible game after either edit alone. So several edits can be made as one correction, and only
-  the game at the end of them has to be possible. Each numbers the rolls as the one before it left
-  them, so `remove 1; remove 2` takes out the sheet's rolls 1 and 3. The alternative is for all of
-  them to use the numbers on the last sheet.
-- **Is a half-bowled frame pending?** The spec only says so of a frame that waits on bonus rolls. We
-  show both as pending, since neither has a score yet.
-- **Should the command keep a game between runs?** We say no, so Ctrl-C loses it, and it has to be
-  typed again from the last sheet. The alternative is to save it in a file.
+- **Which frame is wrong when a correction makes eleven?** We judge the frames in order, each in its
+  new place. So if a ninth of `X` is pushed into the tenth with a frame still after it, the reason
+  is that frame 10 is unfinished. Frame 11 is named only if the first ten are good. The alternative
+  is to name frame 11 whenever there is one.
 
 ## What must always hold
 1. The game on record is one that could really be bowled, and no such game is refused.
@@ -27,15 +16,30 @@
 5. A refused edit tells me why, truthfully, and changes nothing.
 6. What I'm shown is my game: the sheet's roll numbers, pins, scores and totals, and the roll that's
    due next.
+7. A correction by frame leaves each frame that I didn't name with exactly its own rolls, and the
+   frames that I gave with exactly the rolls given. No roll slides into a neighbouring frame.
+8. Typing the sheet's marks into a new game gives the same game.
+9. The changed frames listed are exactly those whose pins changed.
 
 ## Other rules that a user would notice
-- The sheet lists only the frames that have begun. A strike is typed and shown as 10, not X.
+- The sheet lists only the frames that have begun. A half-bowled frame is pending.
 - A finished game can still be corrected, and a correction may leave it unfinished again.
-- `insert` may name the number just past the last roll, and then does what `roll` does.
-- A refusal names the first impossible roll, by its number in the game as it would have been. That
-  may be a later roll than the one that was edited.
-- If a line has several faults, its reason is the first command that can't be read, or else the first
-  edit that names a missing roll, or else the first impossible roll.
+- An edit by roll may move later rolls into other frames. If they then don't fit, it's refused. No
+  roll is ever dropped or made up to make them fit.
+- `insert` may name the number just past the last roll, and then adds a roll as `roll` does. It
+  still counts as a correction, so the sheet lists the changed frames.
+- A refused edit by roll names the first impossible roll, by its number in the game as it would have
+  been. That may be a later roll than the one that was edited.
+- A misplaced mark is an impossible roll. One that comes after the game's end is refused as an extra
+  roll, like a number there.
+- A mark is judged in the game that the whole line leaves, so `roll 7 /; change 1 6` gives `6 /`,
+  and a mark that the same line takes out again isn't judged at all.
+- A mark can't stand for a roll's or a frame's number. `-` alone is a mark, and `-1` is a number.
+- A frame needs at least one roll. The command can't read a frame with none, and the library refuses
+  it as a wrong frame.
+- If a line has several faults, its reason is the first command that can't be read, or else that it
+  mixes frame commands with the others, or else the first edit that names a missing roll or frame,
+  or else the first impossible roll or wrong frame. Within a frame, it's the first wrong ball.
 - Commands are in lower case. A number is decimal, may have a sign or leading zeros, and is
   unreadable if it doesn't fit in 64 bits.
 - A last line with no line ending is read like any other, even if it was cut short.
