@@ -23,16 +23,16 @@ two. Here the first strike was really 7 and 3:
 ```text
 $ printf 'roll 10 8 1 10\nchange 1 7\nchange 1 7; insert 2 3\n' | tmp/main
 Frame  Rolls  Pins    Score    Total
-    1  1      10         19       19
+    1  1      X          19       19
     2  2-3    8 1         9       28
-    3  4      10    pending  pending
+    3  4      X     pending  pending
 Next is roll 5 (frame 4, ball 1), with 10 standing.
 
 bowl: line 2 refused: roll 2 (frame 1, ball 2) would knock down 8 pins with only 3 standing
 Frame  Rolls  Pins    Score    Total
-    1  1-2    7 3        18       18
+    1  1-2    7 /        18       18
     2  3-4    8 1         9       27
-    3  5      10    pending  pending
+    3  5      X     pending  pending
 Next is roll 6 (frame 4, ball 1), with 10 standing.
 ```
 

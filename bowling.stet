@@ -7,10 +7,12 @@ must not panic
 
 import ./src/edits
 import ./src/lane
+import ./src/notation
 import ./src/rulebook
 import ./src/scoring
 
 pub type Edit = edits.Edit
+pub type Mark = notation.Mark
 pub type Frame = scoring.Frame
 pub type Score = scoring.Score
 pub type Turn = lane.Turn

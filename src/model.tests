@@ -3,11 +3,18 @@
 // tests of the sheet and the command get their expected text from it too.
 import ../bowling { Edit, Frame, Game, NoSuchRoll, Refusal, Turn }
 
-data Entry { first_roll: Int, rolls: List<Int> = [], points: Int = 0, owed: Int = 2 }
+data Entry {
+  first_roll: Int,
+  rolls: List<Int> = [],
+  marks: Text = "",
+  points: Int = 0,
+  owed: Int = 2,
+}
 
 data Card {
   entries: List<Entry> = [],
   next: Turn? = Turn { roll: 1, frame: 1, ball: 1, standing: 10 },
+  is_fresh_rack: Bool = true,
 }
 
 fn Card.write(edit self, roll: Int, pins: Int) fails Refusal {
@@ -29,10 +36,18 @@ fn Card.write(edit self, roll: Int, pins: Int) fails Refusal {
   edit current = @entries[turn.frame - 1]
   current.rolls.push(pins)
   left = turn.standing - pins
+  current.marks.add(match (left, pins) {
+    (0, _) => if @is_fresh_rack { " X" } else { " /" }
+    (_, 0) => " -"
+    else => " {pins}"
+  })
+
   is_strike_or_spare = left == 0 and current.points == 10 and turn.ball < 3
   if is_strike_or_spare { current.owed += 1 }
 
-  @next = if turn.frame < 10 and (left == 0 or turn.ball == 2) {
+  ends_frame = turn.frame < 10 and (left == 0 or turn.ball == 2)
+  @is_fresh_rack = left == 0 or ends_frame
+  @next = if ends_frame {
     Turn { roll: roll + 1, frame: turn.frame + 1, ball: 1, standing: 10 }
   } else if current.owed > 0 {
     Turn {
@@ -74,8 +89,7 @@ pub fn sheet_for(rolls: [Int]) -> Text fails Refusal {
   var rows: List<List<Text>> = [["Frame", "Rolls", "Pins", "Score", "Total"]]
   var bowled = 0, total = 0, is_waiting = false
   for entry in card.entries {
-    var span = "{bowled + 1}", pins = ""
-    for count in entry.rolls { pins.add(" {count}") }
+    var span = "{bowled + 1}"
     bowled += entry.rolls.size
     if entry.rolls.size > 1 { span.add("-{bowled}") }
     total += entry.points
@@ -86,7 +100,7 @@ pub fn sheet_for(rolls: [Int]) -> Text fails Refusal {
       ["{entry.points}", "{total}"]
     }
 
-    front: List<Text> = ["{rows.size}", span, pins.trim()]
+    front: List<Text> = ["{rows.size}", span, entry.marks.trim()]
     rows.push(front + scores)
   }
 

@@ -2,6 +2,7 @@
 // None of this runs, and it shares no code with the library, so that one slip can't change both.
 //
 // Frames count from 1, and positions in `rolls` from 0.
+import ./notation { Mark }
 
 // A roll that hasn't been bowled has knocked nothing down.
 pub spec fn pins_at(rolls: [Int], at: Int) -> Int { rolls.get(at) else 0 }
@@ -76,4 +77,28 @@ pub spec fn points(rolls: [Int], frame: Int) -> Int {
 
 pub spec fn running_total(rolls: [Int], frame: Int) -> Int {
   if frame < 1 { 0 } else { running_total(rolls, frame - 1) + points(rolls, frame) }
+}
+
+// Whether the ball after these rolls is the second at its rack. Otherwise it has a fresh one.
+pub spec fn is_second_ball_next(rolls: [Int]) -> Bool {
+  last = rolls.last() else return false
+  0 <= last < 10 and not is_second_ball_next(rolls[..rolls.size - 1])
+}
+
+// The pins that the ball after these rolls faces.
+pub spec fn pins_left(rolls: [Int]) -> Int {
+  if is_second_ball_next(rolls) { 10 - pins_at(rolls, rolls.size - 1) } else { 10 }
+}
+
+// Whether `marks` has a strike or a spare for each roll that clears its rack, and else its pins.
+pub spec fn is_written_as(rolls: [Int], marks: [Mark]) -> Bool {
+  marks.size == rolls.size and every at, mark in marks { is_mark_for(mark, rolls[at], rolls[..at]) }
+}
+
+spec fn is_mark_for(mark: Mark, pins: Int, earlier: [Int]) -> Bool {
+  match mark {
+    :pins(count) => count == pins and pins != pins_left(earlier)
+    :strike => pins == 10 and not is_second_ball_next(earlier)
+    :spare => pins == pins_left(earlier) and is_second_ball_next(earlier)
+  }
 }

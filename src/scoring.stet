@@ -1,5 +1,6 @@
 // Splits a game's rolls into frames, and scores them.
 import ./lane { all_pins, last_frame }
+import ./notation { Mark }
 import ./rulebook
 
 // `total` is the running total, up to and including this frame.
@@ -7,6 +8,13 @@ pub type Score = pending | settled(points: Int, total: Int)
 
 // `rolls` are the frame's own, and `first_roll` is the number of the first of them in the game.
 pub data Frame { first_roll: Int, rolls: List<Int>, score: Score }
+
+// Returns the frame's rolls as a scorekeeper would write them.
+pub fn Frame.marks(self) -> List<Mark> {
+  claim rulebook.is_written_as(@rolls, result)
+
+  notation.marks_for(@rolls)
+}
 
 // Whether `frames` has each frame that has begun, with the rolls and the score that the rules give.
 pub spec fn is_score_sheet(frames: [Frame], rolls: [Int]) -> Bool {

@@ -17,18 +17,28 @@ spec fn is_true_row(shown: [Text], frame: Int, rolls: [Int]) -> Bool {
     and 0 <= start < end
     and number == "{frame}"
     and span == (if end == start + 1 { "{end}" } else { "{start + 1}-{end}" })
-    and lists_pins(pins, rolls[start..end])
+    and lists_marks(pins, rolls[start..end])
     and score == (if is_settled { "{rulebook.points(rolls, frame)}" } else { "pending" })
     and total == (if is_settled { "{rulebook.running_total(rolls, frame)}" } else { "pending" })
 }
 
-spec fn lists_pins(shown: Str, rolls: [Int]) -> Bool {
+spec fn lists_marks(shown: Str, rolls: [Int]) -> Bool {
   match rolls {
-    [first] => shown == "{first}"
-    [first, second] => shown == "{first} {second}"
-    [first, second, third] => shown == "{first} {second} {third}"
+    [_] => shown == mark_at(rolls, 0)
+    [_, _] => shown == mark_at(rolls, 0) + " " + mark_at(rolls, 1)
+    [_, _, _] => shown == mark_at(rolls, 0) + " " + mark_at(rolls, 1) + " " + mark_at(rolls, 2)
     else => false
   }
+}
+
+spec fn mark_at(rolls: [Int], at: Int) -> [u8] {
+  require 0 <= at < rolls.size
+
+  if rolls[at] == rulebook.pins_left(rolls[..at]) {
+    return if rulebook.is_second_ball_next(rolls[..at]) { "/" } else { "X" }
+  }
+
+  if rolls[at] == 0 { "-" } else { signed_decimal(rolls[at]) }
 }
 
 // Returns the headings, and then the frames' rows.
@@ -53,7 +63,7 @@ fn status(game: Game) -> Text {
 fn row(number: Int, frame: Frame) -> List<Text> {
   last_roll = frame.first_roll + frame.rolls.size - 1
   span = if frame.rolls.size == 1 { "{last_roll}" } else { "{frame.first_roll}-{last_roll}" }
-  pins = frame.rolls.map(count => "{count}").join(" ")
+  pins = frame.marks().map(mark => "{mark}").join(" ")
   match frame.score {
     :pending => ["{number}", span, pins, "pending", "pending"]
     :settled(points, total) => ["{number}", span, pins, "{points}", "{total}"]

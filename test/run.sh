@@ -25,15 +25,15 @@ change 1 7; insert 2 3
 END
 cat > expected <<'END'
 Frame  Rolls  Pins    Score    Total
-    1  1      10         19       19
+    1  1      X          19       19
     2  2-3    8 1         9       28
-    3  4      10    pending  pending
+    3  4      X     pending  pending
 Next is roll 5 (frame 4, ball 1), with 10 standing.
 
 Frame  Rolls  Pins    Score    Total
-    1  1-2    7 3        18       18
+    1  1-2    7 /        18       18
     2  3-4    8 1         9       27
-    3  5      10    pending  pending
+    3  5      X     pending  pending
 Next is roll 6 (frame 4, ball 1), with 10 standing.
 
 END
