@@ -11,13 +11,15 @@ import ./src/notation
 import ./src/rulebook
 import ./src/scoring
 
-pub type Edit = edits.Edit
+pub type Edit = edits.Edit<Int>
+pub type MarkedEdit = edits.Edit<Mark>
 pub type Mark = notation.Mark
 pub type Frame = scoring.Frame
 pub type Score = scoring.Score
 pub type Turn = lane.Turn
 pub type Impossible = lane.Impossible
 pub type NoSuchRoll = edits.NoSuchRoll
+pub type MisplacedMark = notation.MisplacedMark
 
 // Why an edit was refused. As text, it's a reason that a scorekeeper can read.
 pub type Refusal = no_such_roll(NoSuchRoll) | impossible(Impossible)
@@ -37,6 +39,38 @@ pub spec fn is_true_refusal(refusal: Refusal, rolls: [Int], steps: [Edit]) -> Bo
     :no_such_roll(reason) => edits.is_true_reason(reason, rolls, steps)
     :impossible(reason) =>
       edits.after_edits(rolls, steps) is some(wanted) and lane.is_true_reason(reason, wanted)
+  }
+}
+
+// Why an edit in marks was refused, which has a reason for a scorekeeper too.
+pub type MarkedRefusal =
+  | no_such_roll(NoSuchRoll)
+  | impossible(Impossible)
+  | misplaced(MisplacedMark)
+
+MarkedRefusal is Shown {
+  fn text(self) -> Text {
+    match self {
+      :no_such_roll(reason) => reason.text()
+      :impossible(reason) => reason.text()
+      :misplaced(reason) => reason.text()
+    }
+  }
+}
+
+// Once a mark has been accepted, it's just its pins.
+pub spec fn as_marks(rolls: [Int]) -> [Mark] { rolls.map(pins => Mark.pins(pins)) }
+
+pub spec fn is_true_marked_refusal(
+  refusal: MarkedRefusal,
+  rolls: [Int],
+  steps: [MarkedEdit],
+) -> Bool {
+  wanted = edits.after_edits(as_marks(rolls), steps)
+  match refusal {
+    :no_such_roll(reason) => edits.is_true_reason(reason, as_marks(rolls), steps)
+    :impossible(reason) => wanted is some(marks) and notation.is_impossible(reason, marks)
+    :misplaced(reason) => wanted is some(marks) and notation.is_misplaced(reason, marks)
   }
 }
 
@@ -89,6 +123,26 @@ pub fn Game.apply_all(edit self, steps: [Edit]) fails Refusal {
   draft = edits.edited(@rolls, steps, limit: lane.most_rolls + 1) catch e { fail :no_such_roll(e) }
   proof lane.later_rolls_change_no_reason(draft, wanted else [])
   self = Game.of(draft) catch e { fail :impossible(e) }
+}
+
+// Does what `apply_all` does, with marks for pins. A mark is judged where it lands in the game that
+// all the edits leave, and from then on it's just its pins.
+pub fn Game.apply_marked(edit self, steps: [MarkedEdit]) fails MarkedRefusal {
+  spec wanted = edits.after_edits(as_marks(old @rolls), steps)
+
+  claim succeeds == (wanted is some(marks) and rulebook.is_possible_as_marked(marks))
+  claim if succeeds { wanted is some(marks) and @rolls == rulebook.pins_of(marks) }
+  claim if fails { identical(self, old self) }
+  claim if fails refusal { is_true_marked_refusal(refusal, old @rolls, steps) }
+
+  marks = @rolls.map(pins => Mark.pins(pins))
+  draft = edits.edited(marks, steps, limit: lane.most_rolls + 1) catch e { fail :no_such_roll(e) }
+  @rolls = notation.rolls_for(draft) catch e {
+    match e {
+      Impossible(reason) => fail :impossible(reason)
+      MisplacedMark(reason) => fail :misplaced(reason)
+    }
+  }
 }
 
 // Returns the frames that have begun, in order.

@@ -142,3 +142,38 @@ test "partway through a correction, there may be more rolls than any game has" {
 
   expect game.apply_all(List.filled(30, Edit.insert(1, 5))) fails :impossible(:fourth_roll(22))
 }
+
+// Enters marks after nine strikes, and returns the tenth frame's pins or the reason for refusing.
+fn tenth_from(marks: [Mark]) -> Text {
+  var game = Game.of(List.filled(9, 10))
+  game.apply_marked(marks.map(mark => MarkedEdit.roll(mark))) catch e { return "{e}" }
+  "{game.rolls[9..]}"
+}
+
+test "a mark is judged by its rack, which the tenth frame resets whenever all are down" {
+  expect tenth_from([:strike, :strike, :strike]) == "[10, 10, 10]"
+  expect tenth_from([:strike, :pins(0), :spare]) == "[10, 0, 10]"
+  expect tenth_from([:pins(7), :spare, :strike]) == "[7, 3, 10]"
+  expect tenth_from([:pins(0), :strike])
+    == "roll 11 (frame 10, ball 2) can't be X, which is only for the first ball at a fresh rack"
+  expect tenth_from([:pins(7), :spare, :spare])
+    == "roll 12 (frame 10, ball 3) can't be /, which is only for the second ball at a rack"
+  expect tenth_from([:pins(7), :pins(2), each(Mark.strike, :spare)])
+    == "roll 12 would be a third roll in the tenth frame, which has no strike or spare"
+}
+
+test "a mark is judged in the game that all the edits leave, and is then just its pins" {
+  var game = Game.new()
+  game.apply_marked([:roll(:spare), :insert(1, :pins(8)), :change(1, :pins(7))])
+  expect game.rolls == [7, 3]
+  game.apply_marked([:change(1, :pins(6))])
+  expect game.rolls == [6, 3]
+  game.apply_marked([:roll(:spare), :remove(3)])
+  expect game.rolls == [6, 3]
+}
+
+test "a spare after the largest or smallest number isn't what's refused" {
+  var game = Game.new()
+  pins = each(Int.min_value(), Int.max_value())
+  expect game.apply_marked([:roll(:pins(pins)), :roll(:spare)]) fails :impossible(_)
+}

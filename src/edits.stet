@@ -1,11 +1,12 @@
-// The edits that can be made to a list of rolls. These know nothing of bowling.
+// The edits that can be made to a list of rolls. These know nothing of bowling, so a roll may be
+// any `T`, such as a count of pins or a mark.
 
 // Rolls are numbered from 1 through the whole game. An inserted roll gets the number that's given,
 // which may be one past the last.
-pub type Edit =
-  | roll(pins: Int)
-  | change(roll: Int, pins: Int)
-  | insert(roll: Int, pins: Int)
+pub type Edit<T> =
+  | roll(pins: T)
+  | change(roll: Int, pins: T)
+  | insert(roll: Int, pins: T)
   | remove(roll: Int)
 
 // `count` is how many rolls there were.
@@ -18,7 +19,7 @@ NoSuchRoll is Shown {
 }
 
 // What an edit means, for claims. It's none if the edit names a roll that isn't there.
-pub spec fn after_edit(rolls: [Int], step: Edit) -> [Int]? {
+pub spec fn after_edit<T: Copy>(rolls: [T], step: Edit<T>) -> [T]? {
   match step {
     :roll(pins) => rolls + [pins]
     :change(n, pins) if 1 <= n <= rolls.size => rolls[..n - 1] + [pins] + rolls[n..]
@@ -29,7 +30,7 @@ pub spec fn after_edit(rolls: [Int], step: Edit) -> [Int]? {
 }
 
 // Whether `reason` has the roll that `step` names, which isn't there, and how many rolls there are.
-pub spec fn is_missing(reason: NoSuchRoll, rolls: [Int], step: Edit) -> Bool {
+pub spec fn is_missing<T: Copy>(reason: NoSuchRoll, rolls: [T], step: Edit<T>) -> Bool {
   step is :change(n, _) | :insert(n, _) | :remove(n)
     and reason.roll == n
     and reason.count == rolls.size
@@ -49,13 +50,13 @@ fn Edit.count_after(self, count: Size) -> Int fails NoSuchRoll {
 }
 
 // What several edits mean, when each is made on the rolls that the one before it left.
-pub spec fn after_edits(rolls: [Int], steps: [Edit]) -> [Int]? {
+pub spec fn after_edits<T: Copy>(rolls: [T], steps: [Edit<T>]) -> [T]? {
   last = steps.last() else return rolls
   after_edit(try after_edits(rolls, steps[..steps.size - 1]), last)
 }
 
 // Whether `reason` is true of the first edit that can't be made, on the rolls as it found them.
-pub spec fn is_true_reason(reason: NoSuchRoll, rolls: [Int], steps: [Edit]) -> Bool {
+pub spec fn is_true_reason<T: Copy>(reason: NoSuchRoll, rolls: [T], steps: [Edit<T>]) -> Bool {
   any at, step in steps {
     after_edits(rolls, steps[..at]) is some(so_far) and is_missing(reason, so_far, step)
   }
@@ -65,7 +66,8 @@ pub spec fn is_true_reason(reason: NoSuchRoll, rolls: [Int], steps: [Edit]) -> B
 //
 // Making each edit on a list would shift the rolls after it, and a long correction would then take
 // quadratic time. So this only counts the rolls, and then looks up where each one came from.
-pub fn edited(rolls: [Int], steps: [Edit], limit: Size) -> List<Int> fails NoSuchRoll {
+pub fn edited<T: Equal + Copy>(rolls: [T], steps: [Edit<T>], limit: Size) -> List<T>
+    fails NoSuchRoll {
   claim succeeds == (after_edits(rolls, steps) is not none)
   claim if succeeds {
     after_edits(rolls, steps) is some(wanted) and result == wanted[..min(limit, wanted.size)]
@@ -85,7 +87,7 @@ pub fn edited(rolls: [Int], steps: [Edit], limit: Size) -> List<Int> fails NoSuc
 
 // Returns the pins of roll number `roll`, among the `count` that the edits leave. It follows that
 // roll back through the edits, to the one that gave it its pins or else to its place in `rolls`.
-fn pins_after(rolls: [Int], steps: [Edit], count: Size, roll: Int) -> Int {
+fn pins_after<T: Equal + Copy>(rolls: [T], steps: [Edit<T>], count: Size, roll: Int) -> T {
   proved require after_edits(rolls, steps) is some(wanted) and 1 <= roll <= count == wanted.size
   claim after_edits(rolls, steps) is some(wanted) and result == wanted[roll - 1]
 

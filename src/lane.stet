@@ -46,6 +46,13 @@ pub spec fn is_true_reason(reason: Impossible, rolls: [Int]) -> Bool {
   }
 }
 
+pub spec fn roll_named(reason: Impossible) -> Int {
+  match reason {
+    :negative_pins(turn, _) | :too_many_pins(turn, _) => turn.roll
+    :unearned_third_roll(roll) | :fourth_roll(roll) => roll
+  }
+}
+
 spec fn is_first_impossible(roll: Int, rolls: [Int]) -> Bool {
   1 <= roll <= rolls.size
     and rulebook.is_possible(rolls[..roll - 1])

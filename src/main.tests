@@ -64,7 +64,7 @@ fn Session.refuse(edit self, reason: Str) {
 fn Session.type_edits(edit self, steps: [Edit]) {
   @type_line(model.typed(steps))
   @rolls = model.corrected(@rolls, steps) catch refusal {
-    @refuse(model.wording_of(refusal))
+    @refuse(model.wording_of(model.as_marked_refusal(refusal)))
     return
   }
 

@@ -1,7 +1,10 @@
 // Compares the library with a plain model, which calls none of its code. The model keeps a rack of
 // pins, and hands each roll to the frames that are owed it, as a scorer with a pencil would. The
 // tests of the sheet and the command get their expected text from it too.
-import ../bowling { Edit, Frame, Game, NoSuchRoll, Refusal, Turn }
+import ../bowling {
+  Edit, Frame, Game, Mark, MarkedEdit, MarkedRefusal, MisplacedMark, NoSuchRoll, Refusal, Turn,
+}
+import ./edits
 
 data Entry {
   first_roll: Int,
@@ -61,6 +64,23 @@ fn Card.write(edit self, roll: Int, pins: Int) fails Refusal {
   }
 }
 
+// Writes the roll that a mark stands for, and returns its pins.
+fn Card.write_mark(edit self, roll: Int, mark: Mark) -> Int fails MarkedRefusal {
+  var pins = if mark is :pins(count) { count } else { 0 }
+  if mark is :strike | :spare and @next is some(turn) {
+    if @is_fresh_rack != (mark is :strike) { fail :misplaced(MisplacedMark { turn, mark }) }
+    pins = turn.standing
+  }
+
+  @write(roll, pins) catch e { fail as_marked_refusal(e) }
+  pins
+}
+
+pub table as_marked_refusal(refusal: Refusal) -> MarkedRefusal {
+  :no_such_roll(reason) => :no_such_roll(reason)
+  :impossible(reason)   => :impossible(reason)
+}
+
 fn card_for(rolls: [Int]) -> Card fails Refusal {
   var card = Card {}
   for at, pins in rolls { card.write(at + 1, pins) }
@@ -118,7 +138,7 @@ pub fn sheet_for(rolls: [Int]) -> Text fails Refusal {
 }
 
 // The words that a refusal should be given in.
-pub fn wording_of(refusal: Refusal) -> Text {
+pub fn wording_of(refusal: MarkedRefusal) -> Text {
   match refusal {
     :no_such_roll(NoSuchRoll { roll, count }) =>
       "there's no roll {roll} in a game of {count} roll{if count == 1 { "" } else { "s" }}"
@@ -128,7 +148,16 @@ pub fn wording_of(refusal: Refusal) -> Text {
     :impossible(:unearned_third_roll(roll)) =>
       "roll {roll} would be a third roll in the tenth frame, which has no strike or spare"
     :impossible(:fourth_roll(roll)) => "roll {roll} would be a fourth roll in the tenth frame"
+    :misplaced(MisplacedMark { turn, mark }) => "{place(turn)} {misplacing(mark)}"
   }
+}
+
+fn misplacing(mark: Mark) -> Text {
+  if mark is :strike {
+    return "can't be X, which is only for the first ball at a fresh rack"
+  }
+
+  "can't be /, which is only for the second ball at a rack"
 }
 
 // The line that a scorekeeper would type for these edits.
@@ -161,7 +190,7 @@ pub fn whole_game(balls: [Ball; 21]) -> List<Int> fails Refusal {
   rolls
 }
 
-fn spliced(rolls: [Int], roll: Int, removed: Int, added: [Int]) -> List<Int> fails Refusal {
+fn spliced<T: Copy>(rolls: [T], roll: Int, removed: Int, added: [T]) -> List<T> fails Refusal {
   if roll < 1 or roll - 1 + removed > rolls.size {
     fail :no_such_roll(NoSuchRoll { roll, count: rolls.size })
   }
@@ -169,7 +198,7 @@ fn spliced(rolls: [Int], roll: Int, removed: Int, added: [Int]) -> List<Int> fai
   rolls[..roll - 1] + added + rolls[roll - 1 + removed..]
 }
 
-pub fn corrected(rolls: [Int], steps: [Edit]) -> List<Int> fails Refusal {
+fn drafted<T: Copy>(rolls: [T], steps: [edits.Edit<T>]) -> List<T> fails Refusal {
   var draft = copy rolls
   for step in steps {
     draft = match step {
@@ -180,8 +209,20 @@ pub fn corrected(rolls: [Int], steps: [Edit]) -> List<Int> fails Refusal {
     }
   }
 
+  draft
+}
+
+pub fn corrected(rolls: [Int], steps: [Edit]) -> List<Int> fails Refusal {
+  draft = drafted(rolls, steps)
   _ = card_for(draft)
   draft
+}
+
+pub fn corrected_in_marks(rolls: [Int], steps: [MarkedEdit]) -> List<Int> fails MarkedRefusal {
+  draft = drafted(rolls.map(pins => Mark.pins(pins)), steps) catch e { fail as_marked_refusal(e) }
+  var card = Card {}, result = List<Int>()
+  for at, mark in draft { result.push(card.write_mark(at + 1, mark)) }
+  result
 }
 
 // Makes the edits in both, and expects the same refusal or the same game.
@@ -198,7 +239,8 @@ fn compare(edit game: Game, steps: [Edit]) {
 
   card = card_for(wanted)
   expect refusal == wanted_refusal
-  expect refusal.map(reason => "{reason}") == wanted_refusal.map(reason => wording_of(reason))
+  expect refusal.map(reason => "{reason}")
+    == wanted_refusal.map(reason => wording_of(as_marked_refusal(reason)))
   expect game.rolls == wanted
   expect game.frames() == card.frames()
   expect game.next_turn() == card.next
@@ -253,5 +295,81 @@ test "a corrected game agrees with the model, and with one entered from the star
     var fresh = Game.new()
     for pins in game.rolls { fresh.apply(:roll(pins)) }
     expect fresh.frames() == game.frames()
+  }
+}
+
+fn compare_in_marks(edit game: Game, steps: [MarkedEdit]) {
+  var wanted_refusal: MarkedRefusal? = none
+  wanted = corrected_in_marks(game.rolls, steps) catch e {
+    wanted_refusal = e
+    copy game.rolls
+  }
+
+  var refusal: MarkedRefusal? = none
+  game.apply_marked(steps) catch e { refusal = e }
+
+  expect refusal == wanted_refusal
+  expect refusal.map(reason => "{reason}") == wanted_refusal.map(reason => wording_of(reason))
+  expect game.rolls == wanted
+}
+
+const telling_marks: List<Mark> = [
+  :strike,
+  :spare,
+  :pins(-1),
+  :pins(0),
+  :pins(3),
+  :pins(7),
+  :pins(10),
+]
+
+test "marks agree with the model, from the ninth frame to past the game's end" {
+  bowled = List.filled(8, 10) + each(List<Int>(), [0], [10], [3, 4])
+  for first in telling_marks {
+    for second in telling_marks {
+      for third in telling_marks {
+        for fourth in telling_marks {
+          var game = Game.of(bowled)
+          compare_in_marks(edit game, [:roll(first), :roll(second), :roll(third), :roll(fourth)])
+        }
+      }
+    }
+  }
+}
+
+pub type AnyMark = pins(AnyPins) | strike | spare
+
+pub table as_mark(mark: AnyMark) -> Mark {
+  :pins(count) => :pins(count)
+  :strike      => :strike
+  :spare       => :spare
+}
+
+pub type MarkedStep =
+  | roll(AnyMark)
+  | change(AnyRoll, AnyMark)
+  | insert(AnyRoll, AnyMark)
+  | remove(AnyRoll)
+
+pub fn as_marked_edit(step: MarkedStep) -> MarkedEdit {
+  match step {
+    :roll(mark) => :roll(as_mark(mark))
+    :change(roll, mark) => :change(roll, as_mark(mark))
+    :insert(roll, mark) => :insert(roll, as_mark(mark))
+    :remove(roll) => :remove(roll)
+  }
+}
+
+test "a game that's corrected in marks agrees with the model" (
+  balls: [Ball; 21],
+  unbowled: Played,
+  corrections: List<(MarkedStep, MarkedStep?)>,
+) {
+  rolls = whole_game(balls)
+  var game = Game.of(rolls[..rolls.size - unbowled])
+  for (first, second) in corrections {
+    var steps: List<MarkedEdit> = [as_marked_edit(first)]
+    if second is some(step) { steps.push(as_marked_edit(step)) }
+    compare_in_marks(edit game, steps)
   }
 }

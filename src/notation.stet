@@ -1,5 +1,5 @@
 // A scorekeeper's marks, and the pins that they stand for.
-import ./lane { all_pins }
+import ./lane { Impossible, Turn, all_pins }
 import ./rulebook
 
 // One roll, as it's written on paper. As text, these are a number or `-` for none, `X` and `/`.
@@ -39,4 +39,71 @@ pub fn marks_for(rolls: [Int]) -> List<Mark> {
     some(left) if rolls[at] == left => :spare
     else => :pins(rolls[at])
   })
+}
+
+// Whether this mark may be written after these rolls, which begin at a fresh rack.
+pub fn Mark.can_follow(self, rolls: [Int]) -> Bool {
+  claim result == rulebook.is_in_place(self, rolls)
+
+  match self {
+    :pins(_) => true
+    :strike => left_for_spare(rolls) is none
+    :spare => left_for_spare(rolls) is not none
+  }
+}
+
+// Returns the pins that this mark stands for, after these rolls.
+pub fn Mark.pins_after(self, rolls: [Int]) -> Int {
+  if self is :pins(count) { count } else { left_for_spare(rolls) else all_pins }
+}
+
+// Says why a strike or a spare is out of place, to follow the words that name its ball.
+pub fn Mark.why_misplaced(self) -> Text {
+  place = if self is :strike { "first ball at a fresh rack" } else { "second ball at a rack" }
+  "can't be {self}, which is only for the {place}"
+}
+
+// A strike or a spare that was written for a turn that can't have one.
+pub data MisplacedMark { turn: Turn, mark: Mark }
+
+MisplacedMark is Shown {
+  fn text(self) -> Text { "{@turn.place()} {@mark.why_misplaced()}" }
+}
+
+// Whether `reason` has a mark that's out of place and its turn, and nothing is wrong before it.
+pub spec fn is_misplaced(reason: MisplacedMark, marks: [Mark]) -> Bool {
+  at = reason.turn.roll - 1
+  0 <= at < marks.size
+    and reason.mark == marks[at]
+    and rulebook.is_possible_as_marked(marks[..at])
+    and lane.is_true_turn(reason.turn, rulebook.pins_of(marks[..at]))
+    and not rulebook.is_in_place(reason.mark, rulebook.pins_of(marks[..at]))
+}
+
+// Whether `reason` is true of the pins that these marks stand for, and no earlier mark is
+// misplaced.
+pub spec fn is_impossible(reason: Impossible, marks: [Mark]) -> Bool {
+  lane.is_true_reason(reason, rulebook.pins_of(marks))
+    and rulebook.are_in_place(marks[..lane.roll_named(reason) - 1])
+}
+
+// Returns the rolls of the game that these marks are, or fails at the first that can't be in one.
+pub fn rolls_for(marks: [Mark]) -> List<Int> fails Impossible | MisplacedMark {
+  claim succeeds == rulebook.is_possible_as_marked(marks)
+  claim if succeeds { result == rulebook.pins_of(marks) }
+  claim if fails Impossible(reason) { is_impossible(reason, marks) }
+  claim if fails MisplacedMark(reason) { is_misplaced(reason, marks) }
+
+  var rolls = List<Int>()
+  for mark in marks {
+    // A mark after the game's end has no turn, and is refused as an extra roll.
+    if not mark.can_follow(rolls) and lane.turn_after(rolls) is some(turn) {
+      fail MisplacedMark { turn, mark }
+    }
+
+    rolls.push(mark.pins_after(rolls))
+  }
+
+  _ = lane.turn_after(rolls)
+  rolls
 }

@@ -102,3 +102,30 @@ spec fn is_mark_for(mark: Mark, pins: Int, earlier: [Int]) -> Bool {
     :spare => pins == pins_left(earlier) and is_second_ball_next(earlier)
   }
 }
+
+// A strike is only the first ball at a fresh rack, and a spare is only the second ball at a rack.
+pub spec fn is_in_place(mark: Mark, earlier: [Int]) -> Bool {
+  match mark {
+    :pins(_) => true
+    :strike => not is_second_ball_next(earlier)
+    :spare => is_second_ball_next(earlier)
+  }
+}
+
+pub spec fn are_in_place(marks: [Mark]) -> Bool {
+  every at, mark in marks { is_in_place(mark, pins_of(marks[..at])) }
+}
+
+// The rolls that some marks stand for. A strike or a spare is all the pins that are left.
+pub spec fn pins_of(marks: [Mark]) -> [Int] {
+  claim result.size == marks.size
+
+  last = marks.last() else return []
+  earlier = pins_of(marks[..marks.size - 1])
+  earlier + [if last is :pins(count) { count } else { pins_left(earlier) }]
+}
+
+// Whether these marks are a whole game, or the beginning of one.
+pub spec fn is_possible_as_marked(marks: [Mark]) -> Bool {
+  are_in_place(marks) and is_possible(pins_of(marks))
+}
