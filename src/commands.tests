@@ -1,20 +1,32 @@
 import ./model
 
 test "each command is read as its edit" {
-  expect parse("roll 10 7") == [:roll(10), :roll(7)]
-  expect parse("change 2 6") == [:change(2, 6)]
-  expect parse("insert 2 6") == [:insert(2, 6)]
+  expect parse("roll 10 7") == [:roll(:pins(10)), :roll(:pins(7))]
+  expect parse("change 2 6") == [:change(2, :pins(6))]
+  expect parse("insert 2 6") == [:insert(2, :pins(6))]
   expect parse("remove 2") == [:remove(2)]
 }
 
 test "semicolons join commands, and spacing doesn't matter" {
-  expect parse("  change\t1  7;insert 2 3 ; ") == [:change(1, 7), :insert(2, 3)]
+  expect parse("  change\t1  7;insert 2 3 ; ") == [:change(1, :pins(7)), :insert(2, :pins(3))]
   expect parse(each("", "  ", ";")).is_empty()
 }
 
 test "a number may have a sign or leading zeros" {
-  expect parse("roll +5 007 -0 -1") == [:roll(5), :roll(7), :roll(0), :roll(-1)]
-  expect parse(each("roll -", "roll +", "roll --1", "roll 1e1", "roll 0x1")) fails :bad_roll
+  expect parse("roll +5 007 -0 -1")
+    == [:roll(:pins(5)), :roll(:pins(7)), :roll(:pins(0)), :roll(:pins(-1))]
+  expect parse(each("roll --", "roll +", "roll --1", "roll 1e1", "roll 0x1")) fails :bad_roll
+}
+
+test "a mark may replace pins, but not a roll's number" {
+  expect parse("roll X x / -") == [:roll(:strike), :roll(:strike), :roll(:spare), :roll(:pins(0))]
+  expect parse("change 1 X; insert 2 /") == [:change(1, :strike), :insert(2, :spare)]
+  expect parse(each("roll 7/", "roll XX", "roll 9-")) fails :bad_roll
+
+  mark = each("X", "/", "-")
+  expect parse("change {mark} 1") fails :bad_change
+  expect parse("insert {mark} 1") fails :bad_insert
+  expect parse("remove {mark}") fails :bad_remove
 }
 
 test "the first unreadable command gives the reason" {
@@ -25,10 +37,12 @@ test "the first unreadable command gives the reason" {
 test "a line with a mistake anywhere in it is unreadable" {
   expect parse(each("bowl 3", "7", "roll 3; undo")) fails :unknown_command
   expect parse([0xff, ' ', '1']) fails :unknown_command
-  expect parse(each("roll", "roll 3 X", "roll 1.5", "roll 99999999999999999999")) fails :bad_roll
+  expect parse(each("roll", "roll 3 Y", "roll 1.5", "roll 99999999999999999999")) fails :bad_roll
   expect parse(each("change 1", "change 1 2 3")) fails :bad_change
   expect parse(each("insert 1", "insert 1 2 3")) fails :bad_insert
   expect parse(each("remove", "remove 1 2")) fails :bad_remove
 }
 
-test "any edits can be typed" (steps: List<Edit>) { expect parse(model.typed(steps)) == steps }
+test "any edits can be typed" (steps: List<MarkedEdit>) {
+  expect parse(model.typed(steps)) == steps
+}

@@ -2,7 +2,7 @@
 import cli
 import io
 import system
-import ../bowling { Game }
+import ../bowling { Game, Mark }
 import ./commands
 import ./edits
 import ./grammar
@@ -17,6 +17,11 @@ import ./sheet
 //   insert ROLL PINS  add a roll that was missed, which becomes number ROLL
 //   remove ROLL       take a roll out
 //
+// PINS is a number or a mark. X or x is a strike, which has to be the first ball at a fresh rack.
+// / is a spare, which has to be the second ball at a rack, and - is no pins. The tenth frame gets a
+// fresh rack whenever all ten are down. A mark is judged where it lands in the game that the whole
+// line leaves, and from then on it's just its pins.
+//
 // ROLL is a roll's number on the sheet. Commands that are joined by ; are made as one correction,
 // and each numbers the rolls as the one before it left them. So after a remove or an insert, later
 // rolls have new numbers: remove 1; remove 1 takes out the first two.
@@ -28,8 +33,8 @@ Options is cli.Cli
 type Refused { reason: Text }
 
 // The rolls that a line asks for. It's none if the line can't be read or names a missing roll.
-spec fn after_line(rolls: [Int], line: [u8]) -> [Int]? {
-  edits.after_edits(rolls, grammar.line_edits(line) catch _ { return none })
+spec fn after_line(rolls: [Int], line: [u8]) -> [Mark]? {
+  edits.after_edits(bowling.as_marks(rolls), grammar.line_edits(line) catch _ { return none })
 }
 
 // Makes a line's edits, and returns what to print.
@@ -39,8 +44,10 @@ fn respond(edit game: Game, line: [u8]) -> Text fails Refused {
   claim never panics
 
   // Every line that asks for a possible game is accepted, and gets just that game.
-  claim succeeds == (wanted is some(rolls) and rulebook.is_possible(rolls))
-  claim if succeeds { wanted is some(rolls) and game.rolls == rolls }
+  claim succeeds == (wanted is some(marks) and rulebook.is_possible_as_marked(marks))
+  claim if succeeds {
+    wanted is some(marks) and game.rolls == rulebook.pins_of(marks)
+  }
 
   // The sheet is of the game as it now is, and only a line with no commands goes without one.
   claim if succeeds {
@@ -54,14 +61,15 @@ fn respond(edit game: Game, line: [u8]) -> Text fails Refused {
   }
 
   claim if fails refused and grammar.line_edits(line) returns steps {
-    any refusal: bowling.Refusal {
-      bowling.is_true_refusal(refusal, game.rolls, steps) and refused.reason == refusal.text()
+    any refusal: bowling.MarkedRefusal {
+      bowling.is_true_marked_refusal(refusal, game.rolls, steps)
+        and refused.reason == refusal.text()
     }
   }
 
   steps = commands.parse(line) catch e { fail Refused { reason: e.message } }
   if steps.is_empty() { return "" }
-  game.apply_all(steps) catch e { fail Refused { reason: e.text() } }
+  game.apply_marked(steps) catch e { fail Refused { reason: e.text() } }
   "{sheet.render(game)}\n"
 }
 

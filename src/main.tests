@@ -1,7 +1,7 @@
 // These tests run the real main on a simulated machine.
 import server/scenarios { CommandResult, run_command }
-import ../bowling { Edit }
-import ./model { Ball, Played, Step }
+import ../bowling { MarkedEdit }
+import ./model { Ball, MarkedStep, Played }
 
 fn with_tool(scene: fn()) { scenarios.run(main, autostart: false, scene) }
 
@@ -35,13 +35,13 @@ test "a refused line gives its reason and changes nothing, and the game goes on"
 // Each of these begins with a command that's fine, and that mustn't be made.
 table Typo  | line: Str              | reason: Str {
   unknown   | "roll 0; undo"         | "expected roll, change, insert or remove"
-  in_roll   | "roll 0; roll 1 X"     | "expected: roll PINS..."
+  in_roll   | "roll 0; roll 1 Y"     | "expected: roll PINS..."
   in_change | "roll 0; change 1"     | "expected: change ROLL PINS"
   in_insert | "roll 0; insert 1 2 3" | "expected: insert ROLL PINS"
   in_remove | "roll 0; remove"       | "expected: remove ROLL"
 }
 
-type Line = blank | mistyped(Typo) | correction(Step, Step?)
+type Line = blank | mistyped(Typo) | correction(MarkedStep, MarkedStep?)
 
 // What's been typed so far, and what the model says that the command does with it.
 data Session {
@@ -61,10 +61,10 @@ fn Session.refuse(edit self, reason: Str) {
   @wanted.exit_code = 1
 }
 
-fn Session.type_edits(edit self, steps: [Edit]) {
+fn Session.type_edits(edit self, steps: [MarkedEdit]) {
   @type_line(model.typed(steps))
-  @rolls = model.corrected(@rolls, steps) catch refusal {
-    @refuse(model.wording_of(model.as_marked_refusal(refusal)))
+  @rolls = model.corrected_in_marks(@rolls, steps) catch refusal {
+    @refuse(model.wording_of(refusal))
     return
   }
 
@@ -79,7 +79,7 @@ test "a drawn session gets the model's sheets, reasons and exit code" (
   // Bowl most of a game first, since random edits alone would seldom name a roll that's there.
   var session = Session {}
   rolls = model.whole_game(balls)
-  for pins in rolls[..rolls.size - unbowled] { session.type_edits([:roll(pins)]) }
+  for pins in rolls[..rolls.size - unbowled] { session.type_edits([:roll(:pins(pins))]) }
 
   for line in lines {
     match line {
@@ -88,9 +88,9 @@ test "a drawn session gets the model's sheets, reasons and exit code" (
         session.type_line(typo.line)
         session.refuse(typo.reason)
       }
-      :correction(only, none) => session.type_edits([model.as_edit(only)])
+      :correction(only, none) => session.type_edits([model.as_marked_edit(only)])
       :correction(first, some(second)) =>
-        session.type_edits([model.as_edit(first), model.as_edit(second)])
+        session.type_edits([model.as_marked_edit(first), model.as_marked_edit(second)])
     }
   }
 
@@ -113,6 +113,20 @@ test "the help shows truly how joined commands number the rolls" with scenarios 
     expect run_command("", input: "roll 1 2 3 4\n{example}\n")
       == CommandResult { stdout: sheets([[1, 2, 3, 4], [3, 4]]) }
   })
+}
+
+test "typing the sheet's marks into a new game gives the same game" (balls: [Ball; 21]) {
+  rolls = model.whole_game(balls)
+  for count in 1..=rolls.size {
+    // Only the Pins column has single spaces inside it, and the columns are two or more apart.
+    rows = sheet.render(Game.of(rolls[..count])).lines()
+    marks =
+      rows[1..rows.size - 1].map(row => row.split_text("  ").filter(cell => not cell.is_blank())[2])
+
+    var game = Game.new()
+    _ = respond(edit game, "roll {marks.join(" ")}")
+    expect game.rolls == rolls[..count]
+  }
 }
 
 test "any line is answered or refused" (line: List<u8>) {

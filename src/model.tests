@@ -76,7 +76,7 @@ fn Card.write_mark(edit self, roll: Int, mark: Mark) -> Int fails MarkedRefusal 
   pins
 }
 
-pub table as_marked_refusal(refusal: Refusal) -> MarkedRefusal {
+table as_marked_refusal(refusal: Refusal) -> MarkedRefusal {
   :no_such_roll(reason) => :no_such_roll(reason)
   :impossible(reason)   => :impossible(reason)
 }
@@ -161,15 +161,23 @@ fn misplacing(mark: Mark) -> Text {
 }
 
 // The line that a scorekeeper would type for these edits.
-pub fn typed(steps: [Edit]) -> Text {
+pub fn typed(steps: [MarkedEdit]) -> Text {
   steps
     .map(step => match step {
-      :roll(pins) => "roll {pins}"
-      :change(roll, pins) => "change {roll} {pins}"
-      :insert(roll, pins) => "insert {roll} {pins}"
+      :roll(pins) => "roll {typed_mark(pins)}"
+      :change(roll, pins) => "change {roll} {typed_mark(pins)}"
+      :insert(roll, pins) => "insert {roll} {typed_mark(pins)}"
       :remove(roll) => "remove {roll}"
     })
     .join("; ")
+}
+
+fn typed_mark(mark: Mark) -> Text {
+  match mark {
+    :pins(count) => "{count}"
+    :strike => "X"
+    :spare => "/"
+  }
 }
 
 fn place(turn: Turn) -> Text { "roll {turn.roll} (frame {turn.frame}, ball {turn.ball})" }
@@ -212,7 +220,7 @@ fn drafted<T: Copy>(rolls: [T], steps: [edits.Edit<T>]) -> List<T> fails Refusal
   draft
 }
 
-pub fn corrected(rolls: [Int], steps: [Edit]) -> List<Int> fails Refusal {
+fn corrected(rolls: [Int], steps: [Edit]) -> List<Int> fails Refusal {
   draft = drafted(rolls, steps)
   _ = card_for(draft)
   draft
@@ -263,13 +271,9 @@ type AnyPins = Int where -1 <= it <= 11
 type AnyRoll = Int where 0 <= it <= 23
 pub type Played = Int where 0 <= it <= 10
 
-pub type Step =
-  | roll(AnyPins)
-  | change(AnyRoll, AnyPins)
-  | insert(AnyRoll, AnyPins)
-  | remove(AnyRoll)
+type Step = roll(AnyPins) | change(AnyRoll, AnyPins) | insert(AnyRoll, AnyPins) | remove(AnyRoll)
 
-pub table as_edit(step: Step) -> Edit {
+table as_edit(step: Step) -> Edit {
   :roll(pins)         => :roll(pins)
   :change(roll, pins) => :change(roll, pins)
   :insert(roll, pins) => :insert(roll, pins)
