@@ -33,6 +33,7 @@ Frame  Rolls  Pins    Score    Total
     1  1-2    7 /        18       18
     2  3-4    8 1         9       27
     3  5      X     pending  pending
+Changed frames: 1.
 Next is roll 6 (frame 4, ball 1), with 10 standing.
 ```
 

@@ -152,6 +152,14 @@ pub fn Game.frames(self) -> List<Frame> {
   scoring.frames(@rolls)
 }
 
+// Returns, in order, the number of each frame whose pins aren't what they were in `earlier`. That
+// includes frames that have appeared or disappeared.
+pub fn Game.frames_changed_since(self, earlier: Game) -> List<Int> {
+  claim scoring.are_changed_frames(result, earlier.rolls, @rolls)
+
+  scoring.changed_frames(earlier.rolls, @rolls)
+}
+
 // Returns the roll that's due next, or none if the game is over.
 pub fn Game.next_turn(self) -> Turn? {
   claim (result is none) == (@rolls.size == rulebook.game_length(@rolls))

@@ -25,6 +25,9 @@ import ./sheet
 // ROLL is a roll's number on the sheet. Commands that are joined by ; are made as one correction,
 // and each numbers the rolls as the one before it left them. So after a remove or an insert, later
 // rolls have new numbers: remove 1; remove 1 takes out the first two.
+//
+// After any change, insert or remove, the sheet's "Changed frames" line lists each frame whose pins
+// differ from before, including any that appeared or disappeared.
 // A line that's refused changes nothing.
 data Options {}
 
@@ -49,9 +52,19 @@ fn respond(edit game: Game, line: [u8]) -> Text fails Refused {
     wanted is some(marks) and game.rolls == rulebook.pins_of(marks)
   }
 
-  // The sheet is of the game as it now is, and only a line with no commands goes without one.
+  // The sheet is of the game as it now is, and only a line with no commands goes without one. It
+  // lists the changed frames if the line has any change, insert or remove.
   claim if succeeds {
-    result == if grammar.line_edits(line).is_empty() { "" } else { "{sheet.render(game)}\n" }
+    steps = grammar.line_edits(line)
+    is_correction = any step in steps { step is not :roll(_) }
+    result
+      == if steps.is_empty() {
+        ""
+      } else if is_correction {
+        "{sheet.render(game, game.frames_changed_since(old game))}\n"
+      } else {
+        "{sheet.render(game)}\n"
+      }
   }
 
   // A line that's refused changes nothing, and is told what's really wrong with it.
@@ -69,8 +82,10 @@ fn respond(edit game: Game, line: [u8]) -> Text fails Refused {
 
   steps = commands.parse(line) catch e { fail Refused { reason: e.message } }
   if steps.is_empty() { return "" }
+  earlier = game
   game.apply_marked(steps) catch e { fail Refused { reason: e.text() } }
-  "{sheet.render(game)}\n"
+  if steps.all(step => step is :roll(_)) { return "{sheet.render(game)}\n" }
+  "{sheet.render(game, game.frames_changed_since(earlier))}\n"
 }
 
 fn report(exit_code: u8, message: Str) -> u8 {

@@ -8,10 +8,19 @@ fn with_tool(scene: fn()) { scenarios.run(main, autostart: false, scene) }
 // What the command prints after lines that leave the game with each of these lists of rolls.
 fn sheets(games: [List<Int>]) -> Text { games.map(rolls => "{model.sheet_for(rolls)}\n").join("") }
 
+fn corrected_sheet(earlier: [Int], rolls: [Int]) -> Text {
+  "{model.sheet_for(rolls, copy earlier)}\n"
+}
+
 test "the sheet is printed after each line that has a command" with scenarios {
   with_tool(() => {
     expect run_command("", input: "roll 10 8 1\r\n\nchange 1 7; insert 2 3\nremove 4")
-      == CommandResult { stdout: sheets([[10, 8, 1], [7, 3, 8, 1], [7, 3, 8]]) }
+      == CommandResult {
+        stdout: sheets([[10, 8, 1]])
+          + corrected_sheet([10, 8, 1], [7, 3, 8, 1])
+          + corrected_sheet([7, 3, 8, 1], [7, 3, 8]),
+      }
+
     expect run_command("", input: "") == CommandResult {}
   })
 }
@@ -63,12 +72,16 @@ fn Session.refuse(edit self, reason: Str) {
 
 fn Session.type_edits(edit self, steps: [MarkedEdit]) {
   @type_line(model.typed(steps))
+  earlier = @rolls
   @rolls = model.corrected_in_marks(@rolls, steps) catch refusal {
     @refuse(model.wording_of(refusal))
     return
   }
 
-  @wanted.stdout.add(sheets([@rolls]))
+  is_correction = steps.any(step => step is :change(_, _) | :insert(_, _) | :remove(_))
+  @wanted.stdout.add(
+    if is_correction { corrected_sheet(earlier, @rolls) } else { sheets([@rolls]) }
+  )
 }
 
 test "a drawn session gets the model's sheets, reasons and exit code" (
@@ -111,7 +124,7 @@ test "the help shows truly how joined commands number the rolls" with scenarios 
     example = "remove 1; remove 1"
     expect run_command("--help").stdout.contains("{example} takes out the first two")
     expect run_command("", input: "roll 1 2 3 4\n{example}\n")
-      == CommandResult { stdout: sheets([[1, 2, 3, 4], [3, 4]]) }
+      == CommandResult { stdout: sheets([[1, 2, 3, 4]]) + corrected_sheet([1, 2, 3, 4], [3, 4]) }
   })
 }
 
@@ -127,6 +140,25 @@ test "typing the sheet's marks into a new game gives the same game" (balls: [Bal
     _ = respond(edit game, "roll {marks.join(" ")}")
     expect game.rolls == rolls[..count]
   }
+}
+
+// Returns the changed frames that the last of these lines is answered with, if it lists any.
+fn changed_by(lines: [Str]) -> Text? {
+  var game = Game.new(), output = ""
+  for line in lines { output = respond(edit game, line) }
+  (_, rest) = output.cut_text("Changed frames: ")
+  copy (try rest).cut('\n').0
+}
+
+test "a line with any change, insert or remove lists the frames that differ from before it" {
+  expect changed_by(["roll 7 2", "roll 4; roll 4"]) is none
+  expect changed_by(["roll 7 2", "insert 3 4"]) == "2."
+  expect changed_by(["roll 7 2", "roll X 4; change 1 6"]) == "1, 2, 3."
+  expect changed_by(["roll 7 2 X", "remove 3"]) == "2."
+  expect changed_by(["roll 7 3", "change 2 /"]) == "none."
+
+  // The strike's score changes, but its pins don't.
+  expect changed_by(["roll X 7 2", "change 3 1"]) == "2."
 }
 
 test "any line is answered or refused" (line: List<u8>) {

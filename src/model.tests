@@ -104,7 +104,8 @@ fn Card.frames(self) -> List<Frame> {
 }
 
 // The sheet that these rolls should print, laid out by hand rather than by the command's code.
-pub fn sheet_for(rolls: [Int]) -> Text fails Refusal {
+// After a correction, `earlier` has the rolls from before it.
+pub fn sheet_for(rolls: [Int], earlier: List<Int>? = none) -> Text fails Refusal {
   card = card_for(rolls)
   var rows: List<List<Text>> = [["Frame", "Rolls", "Pins", "Score", "Total"]]
   var bowled = 0, total = 0, is_waiting = false
@@ -131,6 +132,18 @@ pub fn sheet_for(rolls: [Int]) -> Text fails Refusal {
       sheet.add(if column is 1 | 2 { cell.pad_end(width) } else { cell.pad_start(width) })
       sheet.add(if column < 4 { "  " } else { "\n" })
     }
+  }
+
+  if earlier is some(old_rolls) {
+    old_card = card_for(old_rolls)
+    var listed = ""
+    for index in 0..10 {
+      if old_card.entries.get(index)?.marks != card.entries.get(index)?.marks {
+        listed.add(", {index + 1}")
+      }
+    }
+
+    sheet.add("Changed frames: {listed.strip_prefix(", ") else "none"}.\n")
   }
 
   turn = card.next else return "{sheet}The game is over.\n"

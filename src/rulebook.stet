@@ -47,6 +47,13 @@ pub spec fn frame_end(rolls: [Int], frame: Int) -> Int {
   if frame < 10 { frame_start(rolls, frame + 1) } else { game_length(rolls) }
 }
 
+// A frame's own rolls so far. One that hasn't begun has none.
+pub spec fn frame_rolls(rolls: [Int], frame: Int) -> [Int] {
+  start = frame_start(rolls, frame)
+  end = min(frame_end(rolls, frame), rolls.size)
+  if 0 <= start < end { rolls[start..end] } else { [] }
+}
+
 // The pins that the roll at `at` faces, in a frame that began at `start`. They're reset whenever
 // all are down.
 pub spec fn standing(rolls: [Int], start: Int, at: Int) -> Int {

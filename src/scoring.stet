@@ -81,3 +81,28 @@ pub fn frames(rolls: [Int]) -> List<Frame> {
 
   sheet
 }
+
+// Whether `numbers` lists, in order, just the frames whose pins differ between two games.
+pub spec fn are_changed_frames(numbers: [Int], earlier: [Int], later: [Int]) -> Bool {
+  numbers == range_list(1, 11)
+    .filter(frame => rulebook.frame_rolls(earlier, frame) != rulebook.frame_rolls(later, frame))
+}
+
+// Returns the numbers of the frames whose pins differ, or that only one of the games has begun.
+pub fn changed_frames(earlier: [Int], later: [Int]) -> List<Int> {
+  proved require rulebook.is_possible(earlier) and rulebook.is_possible(later)
+  claim are_changed_frames(result, earlier, later)
+
+  before = frames(earlier)
+  after = frames(later)
+  var numbers = List<Int>()
+  for index in 0..last_frame {
+    if rolls_in(before, index) != rolls_in(after, index) { numbers.push(index + 1) }
+  }
+
+  numbers
+}
+
+fn rolls_in(sheet: [Frame], index: Size) -> [Int] {
+  if index < sheet.size { sheet[index].rolls } else { [] }
+}

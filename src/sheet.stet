@@ -3,9 +3,16 @@ import unicode
 import ../bowling { Frame, Game }
 import ./rulebook
 
-// Returns a row for each frame that has begun, and then a line that says what comes next.
-pub fn render(game: Game) -> Text {
-  "{unicode.format_table(cells(game), [:right, :left, :left, :right, :right])}{status(game)}\n"
+// Returns a row for each frame that has begun, and then a line that says what comes next. After a
+// correction, `changed` has the frames to list between them.
+pub fn render(game: Game, changed: List<Int>? = none) -> Text {
+  var sheet = unicode.format_table(cells(game), [:right, :left, :left, :right, :right])
+  if changed is some(numbers) { sheet.add("Changed frames: {listed(numbers)}.\n") }
+  "{sheet}{status(game)}\n"
+}
+
+fn listed(numbers: [Int]) -> Text {
+  if numbers.is_empty() { "none" } else { numbers.map(number => "{number}").join(", ") }
 }
 
 // Whether a frame's row shows the roll numbers, pins, score and total that the rules give it.
