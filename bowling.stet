@@ -5,6 +5,7 @@ pub module
 
 must not panic
 
+import ./src/by_frame
 import ./src/edits
 import ./src/lane
 import ./src/notation
@@ -13,6 +14,7 @@ import ./src/scoring
 
 pub type Edit = edits.Edit<Int>
 pub type MarkedEdit = edits.Edit<Mark>
+pub type FrameEdit = by_frame.FrameEdit
 pub type Mark = notation.Mark
 pub type Frame = scoring.Frame
 pub type Score = scoring.Score
@@ -20,6 +22,8 @@ pub type Turn = lane.Turn
 pub type Impossible = lane.Impossible
 pub type NoSuchRoll = edits.NoSuchRoll
 pub type MisplacedMark = notation.MisplacedMark
+pub type FrameRefusal = by_frame.FrameRefusal
+pub type Fault = by_frame.Fault
 
 // Why an edit was refused. As text, it's a reason that a scorekeeper can read.
 pub type Refusal = no_such_roll(NoSuchRoll) | impossible(Impossible)
@@ -58,17 +62,14 @@ MarkedRefusal is Shown {
   }
 }
 
-// Once a mark has been accepted, it's just its pins.
-pub spec fn as_marks(rolls: [Int]) -> [Mark] { rolls.map(pins => Mark.pins(pins)) }
-
 pub spec fn is_true_marked_refusal(
   refusal: MarkedRefusal,
   rolls: [Int],
   steps: [MarkedEdit],
 ) -> Bool {
-  wanted = edits.after_edits(as_marks(rolls), steps)
+  wanted = edits.after_edits(notation.as_marks(rolls), steps)
   match refusal {
-    :no_such_roll(reason) => edits.is_true_reason(reason, as_marks(rolls), steps)
+    :no_such_roll(reason) => edits.is_true_reason(reason, notation.as_marks(rolls), steps)
     :impossible(reason) => wanted is some(marks) and notation.is_impossible(reason, marks)
     :misplaced(reason) => wanted is some(marks) and notation.is_misplaced(reason, marks)
   }
@@ -128,7 +129,7 @@ pub fn Game.apply_all(edit self, steps: [Edit]) fails Refusal {
 // Does what `apply_all` does, with marks for pins. A mark is judged where it lands in the game that
 // all the edits leave, and from then on it's just its pins.
 pub fn Game.apply_marked(edit self, steps: [MarkedEdit]) fails MarkedRefusal {
-  spec wanted = edits.after_edits(as_marks(old @rolls), steps)
+  spec wanted = edits.after_edits(notation.as_marks(old @rolls), steps)
 
   claim succeeds == (wanted is some(marks) and rulebook.is_possible_as_marked(marks))
   claim if succeeds { wanted is some(marks) and @rolls == rulebook.pins_of(marks) }
@@ -143,6 +144,25 @@ pub fn Game.apply_marked(edit self, steps: [MarkedEdit]) fails MarkedRefusal {
       MisplacedMark(reason) => fail :misplaced(reason)
     }
   }
+}
+
+// Changes, inserts or removes whole frames, as one correction. Each edit numbers the frames as the
+// one before it left them, and only the end result has to be possible. No roll moves from one frame
+// into another.
+pub fn Game.apply_frames(edit self, steps: [FrameEdit]) fails FrameRefusal {
+  spec wanted = by_frame.after_edits((old self).frames(), steps)
+
+  claim succeeds == (wanted is some(frames) and rulebook.are_good_frames(frames))
+  claim if succeeds {
+    wanted is some(frames) and rulebook.has_frames(@rolls, frames)
+  }
+
+  claim if fails { identical(self, old self) }
+  claim if fails refusal {
+    by_frame.is_true_refusal(refusal, (old self).frames(), steps)
+  }
+
+  @rolls = by_frame.corrected(@frames(), steps)
 }
 
 // Returns the frames that have begun, in order.

@@ -1,5 +1,5 @@
 // The edits that can be made to a list of rolls. These know nothing of bowling, so a roll may be
-// any `T`, such as a count of pins or a mark.
+// any `T`, such as a count of pins or a mark. A list of frames is edited in the same way.
 
 // Rolls are numbered from 1 through the whole game. An inserted roll gets the number that's given,
 // which may be one past the last.

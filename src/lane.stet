@@ -92,7 +92,7 @@ Impossible is Shown {
 pub fn Turn.place(self) -> Text { "roll {@roll} (frame {@frame}, ball {@ball})" }
 
 // Returns the pins that a frame's next ball faces, or none if the frame is over.
-fn pins_standing(frame: Int, bowled: [Int]) -> Int? {
+pub fn pins_standing(frame: Int, bowled: [Int]) -> Int? {
   require every pins in bowled { 0 <= pins <= all_pins }
 
   match bowled {

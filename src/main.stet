@@ -6,6 +6,7 @@ import ../bowling { Game, Mark }
 import ./commands
 import ./edits
 import ./grammar
+import ./notation
 import ./rulebook
 import ./sheet
 
@@ -37,7 +38,7 @@ type Refused { reason: Text }
 
 // The rolls that a line asks for. It's none if the line can't be read or names a missing roll.
 spec fn after_line(rolls: [Int], line: [u8]) -> [Mark]? {
-  edits.after_edits(bowling.as_marks(rolls), grammar.line_edits(line) catch _ { return none })
+  edits.after_edits(notation.as_marks(rolls), grammar.line_edits(line) catch _ { return none })
 }
 
 // Makes a line's edits, and returns what to print.

@@ -16,6 +16,9 @@ Mark is Shown {
   }
 }
 
+// Once a mark has been accepted, it's just its pins.
+pub spec fn as_marks(rolls: [Int]) -> [Mark] { rolls.map(pins => Mark.pins(pins)) }
+
 // Returns the pins that a spare would take after these rolls, or none if the next ball has a fresh
 // rack. A rack lasts two balls unless the first clears it, so frames don't come into this.
 fn left_for_spare(rolls: [Int]) -> Int? {

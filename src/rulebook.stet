@@ -136,3 +136,41 @@ pub spec fn pins_of(marks: [Mark]) -> [Int] {
 pub spec fn is_possible_as_marked(marks: [Mark]) -> Bool {
   are_in_place(marks) and is_possible(pins_of(marks))
 }
+
+// How many rolls a frame has once it's finished, if it begins with these.
+pub spec fn frame_length(rolls: [Int], frame: Int) -> Int {
+  if frame < 10 {
+    return if is_strike(rolls, 0) { 1 } else { 2 }
+  }
+
+  if is_strike(rolls, 0) or is_spare(rolls, 0) { 3 } else { 2 }
+}
+
+// Whether these marks are the whole of this frame, or the beginning of it.
+pub spec fn fits_frame(marks: [Mark], frame: Int) -> Bool {
+  rolls = pins_of(marks)
+  are_in_place(marks)
+    and (every pins in rolls { 0 <= pins <= 10 })
+    and fits_rack(rolls, 0)
+    and (if is_strike(rolls, 0) { fits_rack(rolls, 1) })
+    and rolls.size <= frame_length(rolls, frame)
+}
+
+// There are ten frames at most, each possible in its place, and only the last may be unfinished.
+pub spec fn are_good_frames(frames: [List<Mark>]) -> Bool {
+  every index, marks in frames { is_good_frame(marks, index + 1, index + 1 == frames.size) }
+}
+
+pub spec fn is_good_frame(marks: [Mark], frame: Int, is_last: Bool) -> Bool {
+  frame <= 10
+    and marks.size >= 1
+    and fits_frame(marks, frame)
+    and (is_last or marks.size == frame_length(pins_of(marks), frame))
+}
+
+// Whether the rules split `rolls` into exactly these frames.
+pub spec fn has_frames(rolls: [Int], frames: [List<Mark>]) -> Bool {
+  frames.size <= 10 and every frame in 1..=10 {
+    frame_rolls(rolls, frame) == if frame <= frames.size { pins_of(frames[frame - 1]) } else { [] }
+  }
+}
