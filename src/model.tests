@@ -2,7 +2,8 @@
 // pins, and hands each roll to the frames that are owed it, as a scorer with a pencil would. The
 // tests of the sheet and the command get their expected text from it too.
 import ../bowling {
-  Edit, Frame, Game, Mark, MarkedEdit, MarkedRefusal, MisplacedMark, NoSuchRoll, Refusal, Turn,
+  Fault, FrameEdit, FrameRefusal, Edit, Frame, Game, Mark, MarkedEdit, MarkedRefusal, MisplacedMark,
+  NoSuchRoll, Refusal, Turn,
 }
 import ./edits
 
@@ -165,6 +166,23 @@ pub fn wording_of(refusal: MarkedRefusal) -> Text {
   }
 }
 
+pub fn frame_wording_of(refusal: FrameRefusal) -> Text {
+  match refusal {
+    :no_such_frame(frame, count) =>
+      "there's no frame {frame} in a game of {count} frame{if count == 1 { "" } else { "s" }}"
+    :wrong_frame(frame, fault) => "frame {frame} " + match fault {
+      :past_last_frame => "would be one too many, since a game has ten"
+      :no_rolls => "would have no rolls"
+      :extra_roll(ball) => "would have too many rolls, since it's over before ball {ball}"
+      :misplaced(ball, mark) => "(ball {ball}) {misplacing(mark)}"
+      :negative_pins(ball, pins) => "(ball {ball}) can't knock down {pins} pins"
+      :too_many_pins(ball, pins, standing) =>
+        "(ball {ball}) would knock down {pins} pins with only {standing} standing"
+      :unfinished => "would be unfinished, but only the last frame may be"
+    }
+  }
+}
+
 fn misplacing(mark: Mark) -> Text {
   if mark is :strike {
     return "can't be X, which is only for the first ball at a fresh rack"
@@ -244,6 +262,49 @@ pub fn corrected_in_marks(rolls: [Int], steps: [MarkedEdit]) -> List<Int> fails 
   var card = Card {}, result = List<Int>()
   for at, mark in draft { result.push(card.write_mark(at + 1, mark)) }
   result
+}
+
+// Writes one frame's marks, as long as the card keeps them in that frame.
+fn Card.write_frame(edit self, frame: Int, marks: [Mark], is_last: Bool) fails Fault {
+  if frame == 11 { fail :past_last_frame }
+  if marks.is_empty() { fail :no_rolls }
+  for at, mark in marks {
+    turn = @next else fail :extra_roll(at + 1)
+    if turn.frame != frame { fail :extra_roll(at + 1) }
+    _ = @write_mark(turn.roll, mark) catch e {
+      fail match e {
+        :impossible(:negative_pins(_, pins)) => Fault.negative_pins(turn.ball, pins)
+        :impossible(:too_many_pins(_, pins)) => :too_many_pins(turn.ball, pins, turn.standing)
+        else => :misplaced(turn.ball, mark)
+      }
+    }
+  }
+
+  if not is_last and @next?.frame == frame { fail :unfinished }
+}
+
+pub fn corrected_by_frame(rolls: [Int], steps: [FrameEdit]) -> List<Int> fails FrameRefusal {
+  earlier = card_for(rolls) catch _ { panic("the rolls are a game") }
+  var draft = earlier.entries.map(entry => entry.rolls.map(pins => Mark.pins(pins)))
+  for step in steps {
+    draft = match step {
+      :change(frame, marks) => spliced(draft, frame, 1, [marks])
+      :insert(frame, marks) => spliced(draft, frame, 0, [marks])
+      :remove(frame) => spliced(draft, frame, 1, [])
+    } catch _ {
+      :change(frame, _) | :insert(frame, _) | :remove(frame) = step
+      fail :no_such_frame(frame, draft.size)
+    }
+  }
+
+  var card = Card {}
+  for index, marks in draft {
+    card.write_frame(index + 1, marks, index == draft.size - 1) catch fault {
+      fail :wrong_frame(index + 1, fault)
+    }
+  }
+
+  card.entries.flat_map(entry => entry.rolls)
 }
 
 // Makes the edits in both, and expects the same refusal or the same game.
@@ -388,5 +449,79 @@ test "a game that's corrected in marks agrees with the model" (
     var steps: List<MarkedEdit> = [as_marked_edit(first)]
     if second is some(step) { steps.push(as_marked_edit(step)) }
     compare_in_marks(edit game, steps)
+  }
+}
+
+fn compare_by_frame(edit game: Game, steps: [FrameEdit]) {
+  var wanted_refusal: FrameRefusal? = none
+  wanted = corrected_by_frame(game.rolls, steps) catch e {
+    wanted_refusal = e
+    copy game.rolls
+  }
+
+  var refusal: FrameRefusal? = none
+  game.apply_frames(steps) catch e { refusal = e }
+
+  expect refusal == wanted_refusal
+  expect refusal.map(reason => "{reason}") == wanted_refusal.map(reason => frame_wording_of(reason))
+  expect game.rolls == wanted
+}
+
+test "frames of up to four marks agree with the model, in and around the tenth" {
+  bowled = each(List.filled(9, 10), List.filled(12, 10), List.filled(19, 4))
+  frame = each(9, 10, 11)
+  var frames: List<List<Mark>> = [[]]
+  for _ in 0..=4 {
+    for marks in frames {
+      var game = Game.of(bowled)
+      compare_by_frame(edit game, [:change(frame, marks)])
+      game = Game.of(bowled)
+      compare_by_frame(edit game, [:insert(frame, marks)])
+    }
+
+    frames = frames.flat_map(marks => telling_marks.map(mark => marks + [mark]))
+  }
+}
+
+type AnyFrame = Int where 0 <= it <= 12
+type FirstBall = Int where 0 <= it <= 9
+
+// Most of these are good frames, since marks that were drawn freely would seldom be accepted.
+pub type DrawnFrame =
+  | strike
+  | spare(FirstBall)
+  | open(FirstBall, FirstBall)
+  | free(AnyMark, List<AnyMark>)
+
+pub type FrameStep = change(AnyFrame, DrawnFrame) | insert(AnyFrame, DrawnFrame) | remove(AnyFrame)
+
+fn as_marks(frame: DrawnFrame) -> List<Mark> {
+  match frame {
+    :strike => [:strike]
+    :spare(first) => [:pins(first), :spare]
+    :open(first, second) => [:pins(first), :pins(second % (10 - first))]
+    :free(first, rest) => [as_mark(first)] + rest.map(mark => as_mark(mark))
+  }
+}
+
+pub fn as_frame_edit(step: FrameStep) -> FrameEdit {
+  match step {
+    :change(frame, drawn) => :change(frame, as_marks(drawn))
+    :insert(frame, drawn) => :insert(frame, as_marks(drawn))
+    :remove(frame) => :remove(frame)
+  }
+}
+
+test "a game that's corrected by frame agrees with the model" (
+  balls: [Ball; 21],
+  unbowled: Played,
+  corrections: List<(FrameStep, FrameStep?)>,
+) {
+  rolls = whole_game(balls)
+  var game = Game.of(rolls[..rolls.size - unbowled])
+  for (first, second) in corrections {
+    var steps: List<FrameEdit> = [as_frame_edit(first)]
+    if second is some(step) { steps.push(as_frame_edit(step)) }
+    compare_by_frame(edit game, steps)
   }
 }
