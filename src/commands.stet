@@ -1,5 +1,5 @@
 // Reads the lines that a scorekeeper types.
-import ../bowling { Mark, MarkedEdit }
+import ../bowling { FrameEdit, Mark, MarkedEdit }
 import ./grammar
 
 pub table Unreadable | message: Str {
@@ -8,31 +8,68 @@ pub table Unreadable | message: Str {
   bad_change         | "expected: change ROLL PINS"
   bad_insert         | "expected: insert ROLL PINS"
   bad_remove         | "expected: remove ROLL"
+  bad_change_frame   | "expected: change frame N PINS..."
+  bad_insert_frame   | "expected: insert frame N PINS..."
+  bad_remove_frame   | "expected: remove frame N"
+  mixed              | "commands by frame and by roll can't be mixed in one line"
 }
+
+// The edits that a line asks for. A line that's been read never has both kinds.
+pub data Edits { by_roll: List<MarkedEdit> = [], by_frame: List<FrameEdit> = [] }
 
 // Returns the edits on a line, whose commands are separated by semicolons. A blank line has none.
 // Whether the numbers and marks make sense is for the library to say.
-pub fn parse(line: [u8]) -> List<MarkedEdit> fails Unreadable {
-  claim if succeeds { result == grammar.line_edits(line) }
+pub fn parse(line: [u8]) -> Edits fails Unreadable {
+  claim if succeeds { result.by_roll == grammar.line_edits(line).by_roll }
+  claim if succeeds { result.by_frame == grammar.line_edits(line).by_frame }
   claim if fails problem { grammar.line_edits(line) fails problem }
 
-  var steps = List<MarkedEdit>()
+  var steps = Edits {}
   for command in line.split(';') {
-    spec whole = grammar.line_edits(line)
+    spec whole = grammar.joined_edits(line.parts(';'))
     spec rest = grammar.joined_edits(_rest.remaining())
 
-    invariant if rest succeeds { whole == steps + rest }
+    invariant if rest succeeds { whole.by_roll == steps.by_roll + rest.by_roll }
+    invariant if rest succeeds { whole.by_frame == steps.by_frame + rest.by_frame }
     invariant if rest fails problem { whole fails problem }
 
-    steps.append(parse_command(command.words().list()))
+    words = command.words().list()
+    if parse_frame_command(words) is some(step) {
+      steps.by_frame.push(step)
+    } else {
+      steps.by_roll.append(parse_roll_command(words))
+    }
   }
 
+  if not steps.by_roll.is_empty() and not steps.by_frame.is_empty() { fail :mixed }
   steps
 }
 
-fn parse_command(words: [[u8]]) -> List<MarkedEdit> fails Unreadable {
-  claim if succeeds { result == grammar.command_edits(words) }
-  claim if fails problem { grammar.command_edits(words) fails problem }
+// Returns none for any command but a change, insert or remove of a frame.
+fn parse_frame_command(words: [[u8]]) -> FrameEdit? fails Unreadable {
+  claim if succeeds { (result is not none) == grammar.is_frame_command(words) }
+  claim if succeeds and result is some(step) { step == grammar.frame_edit(words) }
+  claim if fails problem {
+    grammar.is_frame_command(words) and grammar.frame_edit(words) fails problem
+  }
+
+  if words.size < 2 or words[1] != "frame" { return none }
+  number = words.get(2)?.to_int()
+  operands = if words.size < 3 { none } else { parse_marks(words[3..]) }
+  match (words[0].utf8(), number, operands) {
+    (some("change"), some(frame), some(marks)) if not marks.is_empty() => :change(frame, marks)
+    (some("insert"), some(frame), some(marks)) if not marks.is_empty() => :insert(frame, marks)
+    (some("remove"), some(frame), some([])) => :remove(frame)
+    (some("change"), _, _) => fail :bad_change_frame
+    (some("insert"), _, _) => fail :bad_insert_frame
+    (some("remove"), _, _) => fail :bad_remove_frame
+    else => none
+  }
+}
+
+fn parse_roll_command(words: [[u8]]) -> List<MarkedEdit> fails Unreadable {
+  claim if succeeds { result == grammar.roll_edits(words) }
+  claim if fails problem { grammar.roll_edits(words) fails problem }
 
   name = words.first() else return []
 

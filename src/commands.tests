@@ -1,26 +1,28 @@
 import ./model
 
 test "each command is read as its edit" {
-  expect parse("roll 10 7") == [:roll(:pins(10)), :roll(:pins(7))]
-  expect parse("change 2 6") == [:change(2, :pins(6))]
-  expect parse("insert 2 6") == [:insert(2, :pins(6))]
-  expect parse("remove 2") == [:remove(2)]
+  expect parse("roll 10 7").by_roll == [:roll(:pins(10)), :roll(:pins(7))]
+  expect parse("change 2 6").by_roll == [:change(2, :pins(6))]
+  expect parse("insert 2 6").by_roll == [:insert(2, :pins(6))]
+  expect parse("remove 2").by_roll == [:remove(2)]
 }
 
 test "semicolons join commands, and spacing doesn't matter" {
-  expect parse("  change\t1  7;insert 2 3 ; ") == [:change(1, :pins(7)), :insert(2, :pins(3))]
-  expect parse(each("", "  ", ";")).is_empty()
+  expect parse("  change\t1  7;insert 2 3 ; ").by_roll
+    == [:change(1, :pins(7)), :insert(2, :pins(3))]
+  expect parse(each("", "  ", ";")) == Edits {}
 }
 
 test "a number may have a sign or leading zeros" {
-  expect parse("roll +5 007 -0 -1")
+  expect parse("roll +5 007 -0 -1").by_roll
     == [:roll(:pins(5)), :roll(:pins(7)), :roll(:pins(0)), :roll(:pins(-1))]
   expect parse(each("roll --", "roll +", "roll --1", "roll 1e1", "roll 0x1")) fails :bad_roll
 }
 
 test "a mark may replace pins, but not a roll's number" {
-  expect parse("roll X x / -") == [:roll(:strike), :roll(:strike), :roll(:spare), :roll(:pins(0))]
-  expect parse("change 1 X; insert 2 /") == [:change(1, :strike), :insert(2, :spare)]
+  expect parse("roll X x / -").by_roll
+    == [:roll(:strike), :roll(:strike), :roll(:spare), :roll(:pins(0))]
+  expect parse("change 1 X; insert 2 /").by_roll == [:change(1, :strike), :insert(2, :spare)]
   expect parse(each("roll 7/", "roll XX", "roll 9-")) fails :bad_roll
 
   mark = each("X", "/", "-")
@@ -44,5 +46,27 @@ test "a line with a mistake anywhere in it is unreadable" {
 }
 
 test "any edits can be typed" (steps: List<MarkedEdit>) {
-  expect parse(model.typed(steps)) == steps
+  expect parse(model.typed(steps)) == Edits { by_roll: steps }
+}
+
+test "each frame command is read as its edit" {
+  expect parse("change frame 2 7 /; insert  frame 3 X;; remove frame 4;")
+    == Edits { by_frame: [:change(2, [:pins(7), :spare]), :insert(3, [:strike]), :remove(4)] }
+}
+
+test "a frame command needs a frame's number, and pins unless it's a remove" {
+  operands = each("", "1", "X 1", "- 1", "1 7/", "1 7 Y")
+  expect parse("change frame {operands}") fails :bad_change_frame
+  expect parse("insert frame {operands}") fails :bad_insert_frame
+  expect parse("remove frame {each("", "X", "1 2", "1 Y")}") fails :bad_remove_frame
+  expect parse("roll frame 1") fails :bad_roll
+  expect parse("remove FRAME 1") fails :bad_remove
+  expect parse("undo frame 1") fails :unknown_command
+}
+
+test "frame commands can't be mixed with the others, but an unreadable command comes first" {
+  other = each("roll 1", "change 1 1", "insert 1 1", "remove 1")
+  expect parse("{other}; remove frame 1") fails :mixed
+  expect parse("remove frame 1; {other}") fails :mixed
+  expect parse("remove frame 1; {other}; undo") fails :unknown_command
 }

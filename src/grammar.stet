@@ -1,20 +1,56 @@
 // What a typed line means, as README.md and NOTES.md give it, for the command's claims to be proved
 // against. None of this runs, and it shares no code with the parser, so that one slip can't change
 // both.
-import ../bowling { Mark, MarkedEdit }
+import ../bowling { FrameEdit, Mark, MarkedEdit }
 import ./commands { Unreadable }
 
-// The edits of each command in turn. The first command that can't be read fails the whole line.
-pub spec fn line_edits(line: [u8]) -> [MarkedEdit] fails Unreadable {
-  joined_edits(line.parts(';'))
+pub spec data Edits { by_roll: List<MarkedEdit>, by_frame: List<FrameEdit> }
+
+// The edits of each command in turn. The first command that can't be read fails the whole line, and
+// after that, so does having both kinds.
+pub spec fn line_edits(line: [u8]) -> Edits fails Unreadable {
+  steps = joined_edits(line.parts(';'))
+  if steps.by_roll.size > 0 and steps.by_frame.size > 0 { fail :mixed }
+  steps
 }
 
-pub spec fn joined_edits(parts: [List<u8>]) -> [MarkedEdit] fails Unreadable {
-  first = parts.first() else return []
-  command_edits(first.word_list()) + joined_edits(parts[1..])
+pub spec fn joined_edits(parts: [List<u8>]) -> Edits fails Unreadable {
+  first = parts.first() else return Edits { by_roll: [], by_frame: [] }
+  own = command_edits(first.word_list())
+  rest = joined_edits(parts[1..])
+  Edits { by_roll: own.by_roll + rest.by_roll, by_frame: own.by_frame + rest.by_frame }
 }
 
-pub spec fn command_edits(words: [List<u8>]) -> [MarkedEdit] fails Unreadable {
+spec fn command_edits(words: [List<u8>]) -> Edits fails Unreadable {
+  if is_frame_command(words) { return Edits { by_roll: [], by_frame: [frame_edit(words)] } }
+  Edits { by_roll: roll_edits(words), by_frame: [] }
+}
+
+pub spec fn is_frame_command(words: [List<u8>]) -> Bool {
+  words.size >= 2
+    and (words[0] == "change" or words[0] == "insert" or words[0] == "remove")
+    and words[1] == "frame"
+}
+
+pub spec fn frame_edit(words: [List<u8>]) -> FrameEdit fails Unreadable {
+  require is_frame_command(words)
+
+  is_frame_and_pins = words.size >= 4
+    and is_number(words[2])
+    and every word in words[3..] { is_pins(word) }
+  if words[0] == "change" {
+    if not is_frame_and_pins { fail :bad_change_frame }
+    FrameEdit.change(frame: number(words[2]), marks: words[3..].map(word => mark(word)))
+  } else if words[0] == "insert" {
+    if not is_frame_and_pins { fail :bad_insert_frame }
+    FrameEdit.insert(frame: number(words[2]), marks: words[3..].map(word => mark(word)))
+  } else {
+    if not (words.size == 3 and is_number(words[2])) { fail :bad_remove_frame }
+    FrameEdit.remove(frame: number(words[2]))
+  }
+}
+
+pub spec fn roll_edits(words: [List<u8>]) -> [MarkedEdit] fails Unreadable {
   name = words.first() else return []
   operands = words[1..]
   is_roll_and_pins = operands.size == 2 and is_number(operands[0]) and is_pins(operands[1])

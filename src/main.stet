@@ -2,7 +2,8 @@
 import cli
 import io
 import system
-import ../bowling { Game, Mark }
+import ../bowling { Frame, Game }
+import ./by_frame
 import ./commands
 import ./edits
 import ./grammar
@@ -13,10 +14,13 @@ import ./sheet
 // Scores a game of ten-pin bowling. It reads these commands from standard input, and prints the
 // score sheet after each line:
 //
-//   roll PINS...      enter the next rolls
-//   change ROLL PINS  correct an earlier roll
-//   insert ROLL PINS  add a roll that was missed, which becomes number ROLL
-//   remove ROLL       take a roll out
+//   roll PINS...            enter the next rolls
+//   change ROLL PINS        correct an earlier roll
+//   insert ROLL PINS        add a roll that was missed, which becomes number ROLL
+//   remove ROLL             take a roll out
+//   change frame N PINS...  replace all the rolls of frame N
+//   insert frame N PINS...  add a frame that was missed, which becomes number N
+//   remove frame N          take a frame out
 //
 // PINS is a number or a mark. X or x is a strike, which has to be the first ball at a fresh rack.
 // / is a spare, which has to be the second ball at a rack, and - is no pins. The tenth frame gets a
@@ -25,7 +29,13 @@ import ./sheet
 //
 // ROLL is a roll's number on the sheet. Commands that are joined by ; are made as one correction,
 // and each numbers the rolls as the one before it left them. So after a remove or an insert, later
-// rolls have new numbers: remove 1; remove 1 takes out the first two.
+// rolls have new numbers: remove 1; remove 1 takes out the first two. An edit by roll may move
+// later rolls into other frames.
+//
+// An edit by frame never does. N is a frame that has begun, or for an insert, may be one past the
+// last. Afterwards there must be ten frames at most, each possible in its place, and only the last
+// may be unfinished. Frame commands can be joined by ; too, and each numbers the frames as the one
+// before it left them. They can't be mixed with the other four in one line.
 //
 // After any change, insert or remove, the sheet's "Changed frames" line lists each frame whose pins
 // differ from before, including any that appeared or disappeared.
@@ -36,33 +46,51 @@ Options is cli.Cli
 
 type Refused { reason: Text }
 
-// The rolls that a line asks for. It's none if the line can't be read or names a missing roll.
-spec fn after_line(rolls: [Int], line: [u8]) -> [Mark]? {
-  edits.after_edits(notation.as_marks(rolls), grammar.line_edits(line) catch _ { return none })
+// Whether the rolls or frames that some edits name are there, and the result is a possible game.
+spec fn is_acceptable(steps: grammar.Edits, rolls: [Int], frames: [Frame]) -> Bool {
+  if steps.by_frame.is_empty() {
+    edits.after_edits(notation.as_marks(rolls), steps.by_roll) is some(marks)
+      and rulebook.is_possible_as_marked(marks)
+  } else {
+    by_frame.after_edits(frames, steps.by_frame) is some(wanted)
+      and rulebook.are_good_frames(wanted)
+  }
+}
+
+// Whether `later` has just the rolls that these edits ask for.
+spec fn is_outcome(later: [Int], steps: grammar.Edits, rolls: [Int], frames: [Frame]) -> Bool {
+  if steps.by_frame.is_empty() {
+    edits.after_edits(notation.as_marks(rolls), steps.by_roll) is some(marks)
+      and later == rulebook.pins_of(marks)
+  } else {
+    by_frame.after_edits(frames, steps.by_frame) is some(wanted)
+      and rulebook.has_frames(later, wanted)
+  }
 }
 
 // Makes a line's edits, and returns what to print.
 fn respond(edit game: Game, line: [u8]) -> Text fails Refused {
-  spec wanted = after_line(old game.rolls, line)
+  spec frames = (old game).frames()
 
   claim never panics
 
   // Every line that asks for a possible game is accepted, and gets just that game.
-  claim succeeds == (wanted is some(marks) and rulebook.is_possible_as_marked(marks))
+  claim succeeds
+    == (grammar.line_edits(line) returns steps and is_acceptable(steps, old game.rolls, frames))
   claim if succeeds {
-    wanted is some(marks) and game.rolls == rulebook.pins_of(marks)
+    is_outcome(game.rolls, grammar.line_edits(line), old game.rolls, frames)
   }
 
   // The sheet is of the game as it now is, and only a line with no commands goes without one. It
   // lists the changed frames if the line has any change, insert or remove.
   claim if succeeds {
     steps = grammar.line_edits(line)
-    is_correction = any step in steps { step is not :roll(_) }
+    is_correction = steps.by_frame.size > 0 or any step in steps.by_roll { step is not :roll(_) }
     result
-      == if steps.is_empty() {
-        ""
-      } else if is_correction {
+      == if is_correction {
         "{sheet.render(game, game.frames_changed_since(old game))}\n"
+      } else if steps.by_roll.is_empty() {
+        ""
       } else {
         "{sheet.render(game)}\n"
       }
@@ -74,18 +102,29 @@ fn respond(edit game: Game, line: [u8]) -> Text fails Refused {
     refused.reason == problem.message
   }
 
-  claim if fails refused and grammar.line_edits(line) returns steps {
+  claim if fails refused and grammar.line_edits(line) returns steps and steps.by_frame.is_empty() {
     any refusal: bowling.MarkedRefusal {
-      bowling.is_true_marked_refusal(refusal, game.rolls, steps)
+      bowling.is_true_marked_refusal(refusal, game.rolls, steps.by_roll)
         and refused.reason == refusal.text()
     }
   }
 
+  claim if fails refused and grammar.line_edits(line) returns steps and steps.by_frame.size > 0 {
+    any refusal: bowling.FrameRefusal {
+      by_frame.is_true_refusal(refusal, frames, steps.by_frame) and refused.reason == refusal.text()
+    }
+  }
+
   steps = commands.parse(line) catch e { fail Refused { reason: e.message } }
-  if steps.is_empty() { return "" }
   earlier = game
-  game.apply_marked(steps) catch e { fail Refused { reason: e.text() } }
-  if steps.all(step => step is :roll(_)) { return "{sheet.render(game)}\n" }
+  if steps.by_frame.is_empty() {
+    if steps.by_roll.is_empty() { return "" }
+    game.apply_marked(steps.by_roll) catch e { fail Refused { reason: e.text() } }
+    if steps.by_roll.all(step => step is :roll(_)) { return "{sheet.render(game)}\n" }
+  } else {
+    game.apply_frames(steps.by_frame) catch e { fail Refused { reason: e.text() } }
+  }
+
   "{sheet.render(game, game.frames_changed_since(earlier))}\n"
 }
 

@@ -1,7 +1,7 @@
 // These tests run the real main on a simulated machine.
 import server/scenarios { CommandResult, run_command }
-import ../bowling { MarkedEdit }
-import ./model { Ball, MarkedStep, Played }
+import ../bowling { FrameEdit, MarkedEdit }
+import ./model { Ball, FrameStep, MarkedStep, Played }
 
 fn with_tool(scene: fn()) { scenarios.run(main, autostart: false, scene) }
 
@@ -42,15 +42,23 @@ test "a refused line gives its reason and changes nothing, and the game goes on"
 }
 
 // Each of these begins with a command that's fine, and that mustn't be made.
-table Typo  | line: Str              | reason: Str {
-  unknown   | "roll 0; undo"         | "expected roll, change, insert or remove"
-  in_roll   | "roll 0; roll 1 Y"     | "expected: roll PINS..."
-  in_change | "roll 0; change 1"     | "expected: change ROLL PINS"
-  in_insert | "roll 0; insert 1 2 3" | "expected: insert ROLL PINS"
-  in_remove | "roll 0; remove"       | "expected: remove ROLL"
+table Typo        | line: Str                 | reason: Str {
+  unknown         | "roll 0; undo"            | "expected roll, change, insert or remove"
+  in_roll         | "roll 0; roll 1 Y"        | "expected: roll PINS..."
+  in_change       | "roll 0; change 1"        | "expected: change ROLL PINS"
+  in_insert       | "roll 0; insert 1 2 3"    | "expected: insert ROLL PINS"
+  in_remove       | "roll 0; remove"          | "expected: remove ROLL"
+  in_change_frame | "roll 0; change frame 1"  | "expected: change frame N PINS..."
+  in_insert_frame | "roll 0; insert frame X"  | "expected: insert frame N PINS..."
+  in_remove_frame | "roll 0; remove frame"    | "expected: remove frame N"
+  mixed           | "roll 0; remove frame 99" | "commands by frame and by roll can't be mixed in one line"
 }
 
-type Line = blank | mistyped(Typo) | correction(MarkedStep, MarkedStep?)
+type Line =
+  | blank
+  | mistyped(Typo)
+  | correction(MarkedStep, MarkedStep?)
+  | by_frame(FrameStep, List<FrameStep>)
 
 // What's been typed so far, and what the model says that the command does with it.
 data Session {
@@ -84,6 +92,17 @@ fn Session.type_edits(edit self, steps: [MarkedEdit]) {
   )
 }
 
+fn Session.type_frame_edits(edit self, steps: [FrameEdit]) {
+  @type_line(model.typed_by_frame(steps))
+  earlier = @rolls
+  @rolls = model.corrected_by_frame(@rolls, steps) catch refusal {
+    @refuse(model.frame_wording_of(refusal))
+    return
+  }
+
+  @wanted.stdout.add(corrected_sheet(earlier, @rolls))
+}
+
 test "a drawn session gets the model's sheets, reasons and exit code" (
   balls: [Ball; 21],
   unbowled: Played,
@@ -104,6 +123,8 @@ test "a drawn session gets the model's sheets, reasons and exit code" (
       :correction(only, none) => session.type_edits([model.as_marked_edit(only)])
       :correction(first, some(second)) =>
         session.type_edits([model.as_marked_edit(first), model.as_marked_edit(second)])
+      :by_frame(first, rest) =>
+        session.type_frame_edits([model.as_frame_edit(first)] + rest.map(model.as_frame_edit))
     }
   }
 
@@ -114,7 +135,19 @@ test "a drawn session gets the model's sheets, reasons and exit code" (
 
 test "the help lists the commands, and there are no other arguments" with scenarios {
   with_tool(() => {
-    expect run_command("--help").stdout.contains("change ROLL PINS")
+    help = run_command("--help").stdout
+    for words in [
+      "change ROLL PINS",
+      "change frame N PINS...",
+      "insert frame N PINS...",
+      "remove frame N",
+      "X or x is a strike",
+      "can't be mixed",
+      "Changed frames",
+    ] {
+      expect help.contains(words)
+    }
+
     expect run_command("game.txt").exit_code == 2
   })
 }

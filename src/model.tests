@@ -203,6 +203,16 @@ pub fn typed(steps: [MarkedEdit]) -> Text {
     .join("; ")
 }
 
+pub fn typed_by_frame(steps: [FrameEdit]) -> Text {
+  steps
+    .map(step => match step {
+      :change(frame, marks) => "change frame {frame} {marks.map(typed_mark).join(" ")}"
+      :insert(frame, marks) => "insert frame {frame} {marks.map(typed_mark).join(" ")}"
+      :remove(frame) => "remove frame {frame}"
+    })
+    .join("; ")
+}
+
 fn typed_mark(mark: Mark) -> Text {
   match mark {
     :pins(count) => "{count}"
