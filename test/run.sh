@@ -97,6 +97,31 @@ for edit in 'change %d 0' 'insert %d 0' 'remove %d'; do
   done
 done
 
+# So is a line of a million marks, and a frame that has as many.
+awk 'BEGIN { printf "roll"; for (i = 0; i < 500000; i++) printf " 7 /"; print "" }' > in
+expect_exit 1 timeout 20 "$PROGRAM" < in
+expect_text err 'roll 22 would be a fourth roll'
+awk 'BEGIN { printf "insert frame 1"; for (i = 0; i < 1000000; i++) printf " X"; print "" }' > in
+expect_exit 1 timeout 20 "$PROGRAM" < in
+expect_text err 'frame 1 would have too many rolls'
+
+# One correction that inserts half a million frames, and changes and removes all but one of them,
+# at the front or further in.
+for frame in 1 250000; do
+  awk -v frame="$frame" 'BEGIN {
+    printf "insert frame 1 3 4"
+    for (i = 0; i < 500000; i++) printf "; insert frame %d X", (i < frame ? 1 : frame)
+    for (i = 500000; i > 0; i--) {
+      n = (i < frame ? 1 : frame)
+      printf "; change frame %d 7 /; remove frame %d", n, n
+    }
+    print ""
+  }' > in
+  expect_exit 0 timeout 20 "$PROGRAM" < in
+  expect_text out '    1  1-2    3 4       7      7'
+  expect_text out 'Changed frames: 1.'
+done
+
 # A folder can't be read.
 expect_exit 2 "$PROGRAM" < .
 
