@@ -138,6 +138,7 @@ pub fn Game.apply_marked(edit self, steps: [MarkedEdit]) fails MarkedRefusal {
 
   marks = @rolls.map(pins => Mark.pins(pins))
   draft = edits.edited(marks, steps, limit: lane.most_rolls + 1) catch e { fail :no_such_roll(e) }
+  proof notation.later_marks_change_no_reason(draft, wanted else [])
   @rolls = notation.rolls_for(draft) catch e {
     match e {
       Impossible(reason) => fail :impossible(reason)

@@ -134,11 +134,19 @@ pub fn corrected(frames: [Frame], steps: [FrameEdit]) -> List<Int> fails FrameRe
 
   var rolls = List<Int>()
   for index, marks in draft {
+    invariant index <= 10 and is_joined(rolls, draft[..index])
+    invariant every done in 0..index {
+      rulebook.is_good_frame(draft[done], done + 1, done + 1 == draft.size)
+    }
+
+    invariant if index < draft.size { is_between_frames(rolls, index) }
+
     frame = index + 1
     own_rolls = rolls_of(marks, frame, is_last: frame == draft.size) catch fault {
       fail :wrong_frame(frame, fault)
     }
 
+    proof one_more_frame(rolls, draft[..index], marks, frame == draft.size)
     rolls.extend(own_rolls)
   }
 
@@ -164,6 +172,10 @@ fn rolls_of(marks: [Mark], frame: Int, is_last: Bool) -> List<Int> fails Fault {
 
   var rolls = List<Int>()
   for at, mark in marks {
+    invariant rolls == rulebook.pins_of(marks[..at]) and rulebook.fits_frame(marks[..at], frame)
+
+    proof notation.earlier_marks_keep_their_pins(marks, at)
+    proof notation.earlier_marks_keep_their_pins(marks, at + 1)
     ball = at + 1
     standing = lane.pins_standing(frame, rolls) else fail :extra_roll(ball)
     if not mark.can_follow(rolls) { fail :misplaced(ball, mark) }
@@ -176,4 +188,42 @@ fn rolls_of(marks: [Mark], frame: Int, is_last: Bool) -> List<Int> fails Fault {
 
   if not is_last and lane.pins_standing(frame, rolls) is not none { fail :unfinished }
   rolls
+}
+
+spec fn is_joined(rolls: [Int], frames: [List<Mark>]) -> Bool {
+  rulebook.is_possible(rolls) and rulebook.has_frames(rolls, frames)
+}
+
+// Whether `rolls` end just where the frame with this number does.
+spec fn is_between_frames(rolls: [Int], finished: Int) -> Bool {
+  finished >= 10 or rulebook.frame_start(rolls, finished + 1) == rolls.size
+}
+
+// A good frame that's added after finished ones takes just its own rolls, and leaves them theirs.
+proof fn one_more_frame(rolls: [Int], frames: [List<Mark>], marks: List<Mark>, is_last: Bool) {
+  require is_joined(rolls, frames) and is_between_frames(rolls, frames.size)
+  require rulebook.is_good_frame(marks, frames.size + 1, is_last)
+  claim is_joined(rolls + rulebook.pins_of(marks), frames + [marks])
+  claim is_last or is_between_frames(rolls + rulebook.pins_of(marks), frames.size + 1)
+
+  own = rulebook.pins_of(marks)
+  longer = rolls + own
+  number = frames.size + 1
+  prove every frame in 1..=number {
+    rulebook.frame_start(rolls, frame) <= rolls.size
+      and rulebook.frame_start(longer, frame) == rulebook.frame_start(rolls, frame)
+  }
+
+  prove rulebook.frame_end(longer, number) == rolls.size + rulebook.frame_length(own, number)
+  prove every frame in number + 1..=10 { rulebook.frame_start(longer, frame) >= longer.size }
+  prove every frame in 1..number {
+    rulebook.frame_rolls(longer, frame) == rulebook.frame_rolls(rolls, frame)
+  }
+
+  prove rulebook.frame_rolls(longer, number) == own
+  prove every frame in 1..=10 {
+    rulebook.fits_rack(longer, rulebook.frame_start(longer, frame))
+  }
+
+  prove rulebook.is_possible(longer)
 }

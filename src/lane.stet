@@ -69,6 +69,29 @@ pub proof fn later_rolls_change_no_reason(prefix: [Int], rolls: [Int]) {
   prove every frame in 1..=10 { begins_alike(prefix, rolls, frame) }
 }
 
+pub proof fn a_game_begins_with_a_game(rolls: [Int]) {
+  claim every short in 0..=rolls.size {
+    every long in short..=rolls.size {
+      if rulebook.is_possible(rolls[..long]) { rulebook.is_possible(rolls[..short]) }
+    }
+  }
+
+  prove every short in 0..=rolls.size {
+    every long in short..=rolls.size {
+      if rulebook.is_possible(rolls[..long]) { rulebook.is_possible(rolls[..short]) }
+    }
+  } by {
+    prefix_is_possible(rolls[..short], rolls[..long])
+  }
+}
+
+proof fn prefix_is_possible(prefix: [Int], rolls: [Int]) {
+  require prefix.is_prefix_of(rolls)
+  claim if rulebook.is_possible(rolls) { rulebook.is_possible(prefix) }
+
+  prove every frame in 1..=10 { begins_alike(prefix, rolls, frame) }
+}
+
 spec fn begins_alike(prefix: [Int], rolls: [Int], frame: Int) -> Bool {
   start = rulebook.frame_start(prefix, frame)
   if min(start, rulebook.frame_start(rolls, frame)) <= prefix.size {

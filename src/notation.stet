@@ -98,15 +98,55 @@ pub fn rolls_for(marks: [Mark]) -> List<Int> fails Impossible | MisplacedMark {
   claim if fails MisplacedMark(reason) { is_misplaced(reason, marks) }
 
   var rolls = List<Int>()
-  for mark in marks {
+  spec var in_place = 0
+  for at, mark in marks {
+    invariant rolls == rulebook.pins_of(marks[..at])
+    invariant 0 <= in_place <= at and rulebook.are_in_place(marks[..in_place])
+    invariant in_place == at or not rulebook.is_possible(rolls[..in_place + 1])
+
+    proof earlier_marks_keep_their_pins(marks, at)
+    proof lane.later_rolls_change_no_reason(rolls, rulebook.pins_of(marks))
+    proof lane.a_game_begins_with_a_game(rolls)
+    proof lane.a_game_begins_with_a_game(rulebook.pins_of(marks))
+
     // A mark after the game's end has no turn, and is refused as an extra roll.
     if not mark.can_follow(rolls) and lane.turn_after(rolls) is some(turn) {
       fail MisplacedMark { turn, mark }
     }
 
+    spec in_place = if in_place == at and rulebook.is_in_place(mark, rolls) {
+      at + 1
+    } else {
+      in_place
+    }
+
     rolls.push(mark.pins_after(rolls))
   }
 
+  proof lane.a_game_begins_with_a_game(rolls)
   _ = lane.turn_after(rolls)
   rolls
+}
+
+pub proof fn earlier_marks_keep_their_pins(marks: [Mark], count: Int) {
+  require 0 <= count <= marks.size
+  claim rulebook.pins_of(marks[..count]) == rulebook.pins_of(marks)[..count]
+}
+
+// What's wrong with the first of some marks is still what's wrong with them, whatever follows.
+pub proof fn later_marks_change_no_reason(prefix: [Mark], marks: [Mark]) {
+  require prefix.is_prefix_of(marks)
+  claim if rulebook.is_possible_as_marked(marks) { rulebook.is_possible_as_marked(prefix) }
+  claim every reason: Impossible {
+    if is_impossible(reason, prefix) { is_impossible(reason, marks) }
+  }
+
+  claim every reason: MisplacedMark {
+    if is_misplaced(reason, prefix) { is_misplaced(reason, marks) }
+  }
+
+  earlier_marks_keep_their_pins(marks, prefix.size)
+  lane.later_rolls_change_no_reason(rulebook.pins_of(prefix), rulebook.pins_of(marks))
+  lane.a_game_begins_with_a_game(rulebook.pins_of(marks))
+  prove every count in 0..=prefix.size { prefix[..count] == marks[..count] }
 }

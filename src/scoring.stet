@@ -84,8 +84,11 @@ pub fn frames(rolls: [Int]) -> List<Frame> {
 
 // Whether `numbers` lists, in order, just the frames whose pins differ between two games.
 pub spec fn are_changed_frames(numbers: [Int], earlier: [Int], later: [Int]) -> Bool {
-  numbers == range_list(1, 11)
-    .filter(frame => rulebook.frame_rolls(earlier, frame) != rulebook.frame_rolls(later, frame))
+  numbers == range_list(1, 11).filter(frame => has_changed(earlier, later, frame))
+}
+
+spec fn has_changed(earlier: [Int], later: [Int], frame: Int) -> Bool {
+  rulebook.frame_rolls(earlier, frame) != rulebook.frame_rolls(later, frame)
 }
 
 // Returns the numbers of the frames whose pins differ, or that only one of the games has begun.
@@ -97,6 +100,11 @@ pub fn changed_frames(earlier: [Int], later: [Int]) -> List<Int> {
   after = frames(later)
   var numbers = List<Int>()
   for index in 0..last_frame {
+    invariant numbers
+      == range_list(1, index + 1).filter(frame => has_changed(earlier, later, frame))
+
+    prove rolls_in(before, index) == rulebook.frame_rolls(earlier, index + 1)
+    prove rolls_in(after, index) == rulebook.frame_rolls(later, index + 1)
     if rolls_in(before, index) != rolls_in(after, index) { numbers.push(index + 1) }
   }
 

@@ -70,9 +70,17 @@ fn status(game: Game) -> Text {
 fn row(number: Int, frame: Frame) -> List<Text> {
   last_roll = frame.first_roll + frame.rolls.size - 1
   span = if frame.rolls.size == 1 { "{last_roll}" } else { "{frame.first_roll}-{last_roll}" }
-  pins = frame.marks().map(mark => "{mark}").join(" ")
+  pins = pins_cell(frame)
   match frame.score {
     :pending => ["{number}", span, pins, "pending", "pending"]
     :settled(points, total) => ["{number}", span, pins, "{points}", "{total}"]
   }
+}
+
+fn pins_cell(frame: Frame) -> Text {
+  claim if 1 <= frame.rolls.size <= 3 { lists_marks(result, frame.rolls) }
+
+  marks = frame.marks().map(mark => "{mark}")
+  prove every at, mark in marks { mark == mark_at(frame.rolls, at) }
+  marks.join(" ")
 }
