@@ -60,3 +60,60 @@ cat > expected <<'END'
 END
 stet run > out
 diff expected out
+
+# This does the same for marks, corrections by frame and changed frames.
+cat > src/main.stet <<'END'
+import local/bowling {
+  Fault, FrameEdit, FrameRefusal, Game, Mark, MarkedEdit, MarkedRefusal, MisplacedMark,
+}
+
+fn show_marked_refusal(refusal: MarkedRefusal) -> Text {
+  match refusal {
+    :no_such_roll(_) | :impossible(_) => "{refusal}"
+    :misplaced(MisplacedMark { turn, mark }) => "{turn.roll} {mark}: {refusal}"
+  }
+}
+
+fn show_fault(fault: Fault) -> Text {
+  match fault {
+    :past_last_frame | :no_rolls | :unfinished => "frame"
+    :extra_roll(ball) | :misplaced(ball, _) => "ball {ball}"
+    :negative_pins(ball, pins) | :too_many_pins(ball, pins, _) => "ball {ball} {pins}"
+  }
+}
+
+fn show_frame_refusal(refusal: FrameRefusal) -> Text {
+  match refusal {
+    :no_such_frame(frame, count) => "{frame} {count}: {refusal}"
+    :wrong_frame(frame, fault) => "{frame} {show_fault(fault)}: {refusal}"
+  }
+}
+
+fn main() {
+  var game = Game.new()
+  game.apply_marked([:roll(Mark.strike), :roll(:pins(0)), :roll(:spare), :roll(:pins(4))])
+  game.apply_marked([MarkedEdit.change(3, :strike)]) catch refusal {
+    Console.print(show_marked_refusal(refusal))
+  }
+
+  for step in [FrameEdit.change(1, [:pins(7), :pins(4)]), :remove(4)] {
+    game.apply_frames([step]) catch refusal { Console.print(show_frame_refusal(refusal)) }
+  }
+
+  earlier = game
+  game.apply_frames([:remove(1), :insert(2, [:pins(7), :spare])])
+  for frame in game.frames() { Console.print(frame.marks().map(mark => "{mark}").join(" ")) }
+  Console.print("{game.frames_changed_since(earlier)}")
+}
+END
+cat > expected <<'END'
+3 X: roll 3 (frame 2, ball 2) can't be X, which is only for the first ball at a fresh rack
+1 ball 2 4: frame 1 (ball 2) would knock down 4 pins with only 3 standing
+4 3: there's no frame 4 in a game of 3 frames
+- /
+7 /
+4
+[1, 2]
+END
+stet run > out
+diff expected out
