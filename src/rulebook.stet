@@ -102,7 +102,7 @@ pub spec fn is_written_as(rolls: [Int], marks: [Mark]) -> Bool {
   marks.size == rolls.size and every at, mark in marks { is_mark_for(mark, rolls[at], rolls[..at]) }
 }
 
-spec fn is_mark_for(mark: Mark, pins: Int, earlier: [Int]) -> Bool {
+pub spec fn is_mark_for(mark: Mark, pins: Int, earlier: [Int]) -> Bool {
   match mark {
     :pins(count) => count == pins and pins != pins_left(earlier)
     :strike => pins == 10 and not is_second_ball_next(earlier)
