@@ -214,7 +214,6 @@ proof fn one_more_frame(rolls: [Int], frames: [List<Mark>], marks: List<Mark>, i
       and rulebook.frame_start(longer, frame) == rulebook.frame_start(rolls, frame)
   }
 
-  prove rulebook.frame_end(longer, number) == rolls.size + rulebook.frame_length(own, number)
   prove every frame in number + 1..=10 { rulebook.frame_start(longer, frame) >= longer.size }
   prove every frame in 1..number {
     rulebook.frame_rolls(longer, frame) == rulebook.frame_rolls(rolls, frame)
@@ -224,6 +223,4 @@ proof fn one_more_frame(rolls: [Int], frames: [List<Mark>], marks: List<Mark>, i
   prove every frame in 1..=10 {
     rulebook.fits_rack(longer, rulebook.frame_start(longer, frame))
   }
-
-  prove rulebook.is_possible(longer)
 }

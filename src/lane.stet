@@ -88,8 +88,6 @@ pub proof fn a_game_begins_with_a_game(rolls: [Int]) {
 proof fn prefix_is_possible(prefix: [Int], rolls: [Int]) {
   require prefix.is_prefix_of(rolls)
   claim if rulebook.is_possible(rolls) { rulebook.is_possible(prefix) }
-
-  prove every frame in 1..=10 { begins_alike(prefix, rolls, frame) }
 }
 
 spec fn begins_alike(prefix: [Int], rolls: [Int], frame: Int) -> Bool {

@@ -148,5 +148,4 @@ pub proof fn later_marks_change_no_reason(prefix: [Mark], marks: [Mark]) {
   earlier_marks_keep_their_pins(marks, prefix.size)
   lane.later_rolls_change_no_reason(rulebook.pins_of(prefix), rulebook.pins_of(marks))
   lane.a_game_begins_with_a_game(rulebook.pins_of(marks))
-  prove every count in 0..=prefix.size { prefix[..count] == marks[..count] }
 }

@@ -67,7 +67,6 @@ pub proof fn a_mark_clears_the_pins_that_are_standing(game: Game) {
   }
 
   every_frame_begins_at_a_fresh_rack(game.rolls)
-  prove game.rolls[..game.rolls.size] == game.rolls
 }
 
 // `marks` is the sheet's Pins column, read from the top.
@@ -92,7 +91,6 @@ pub proof fn the_sheets_marks_give_the_same_game(game: Game, marks: [Mark]) {
     racks_start_over(game.rolls, frame.first_roll - 1, ball)
   }
 
-  prove rulebook.is_written_as(game.rolls, marks)
   marks_read_back(game.rolls, marks)
 }
 
@@ -139,8 +137,6 @@ pub proof fn no_real_frame_is_refused(game: Game) {
 
   prove every frame in game.frames() {
     rulebook.pins_of(notation.as_marks(frame.rolls)) == frame.rolls
-  } by {
-    numbers_read_back(frame.rolls)
   }
 }
 
