@@ -1,7 +1,8 @@
 # bowl
 
-A ten-pin bowling library that rescores a game when earlier rolls are changed, inserted or removed,
-with a small command that drives it. A frame that's still waiting for a roll shows as pending.
+A ten-pin bowling library that rescores a game when earlier rolls or frames are changed, inserted or
+removed, with a small command that drives it. A frame that's still waiting for a roll shows as
+pending.
 
 ## The command
 
@@ -14,14 +15,31 @@ the score sheet after each line that it accepts. Nothing is saved.
 | `change ROLL PINS` | Corrects an earlier roll |
 | `insert ROLL PINS` | Adds a roll that was missed, which becomes number ROLL |
 | `remove ROLL` | Takes a roll out |
+| `change frame N PINS...` | Replaces all the rolls of frame N |
+| `insert frame N PINS...` | Adds a frame that was missed, which becomes number N |
+| `remove frame N` | Takes a frame out |
+
+PINS is a number or a mark. `X` or `x` is a strike, which has to be the first ball at a fresh rack.
+`/` is a spare, which has to be the second ball at a rack, and `-` is no pins. The tenth frame gets a
+fresh rack whenever all ten are down. Once a mark is accepted it's just its pins, so after
+`roll 7 /`, `change 1 6` leaves `6 3`. The sheet always shows marks.
 
 ROLL counts from 1 through the whole game, as in the sheet's Rolls column. Commands that are joined
 by `;` are one correction: they're made in order, and only the end result has to be a possible game.
 Each numbers the rolls as the one before it left them, so `remove 1; remove 1` takes out the first
-two. Here the first strike was really 7 and 3:
+two. An edit by roll may move later rolls into other frames.
+
+An edit by frame never does. N is a frame that has begun, or for an insert, may be one past the last.
+Afterwards there must be ten frames at most, each possible in its place, and only the last may be
+unfinished. Frame commands can be joined by `;` in the same way, but can't be mixed with the other
+four in one line.
+
+After any change, insert or remove, the sheet lists the frames whose pins differ from before the
+line, including any that appeared or disappeared, or says "none". Here the first strike was really
+7 and 3:
 
 ```text
-$ printf 'roll 10 8 1 10\nchange 1 7\nchange 1 7; insert 2 3\n' | tmp/main
+$ printf 'roll X 8 1 X\nchange 1 7\nchange frame 1 7 /\n' | tmp/main
 Frame  Rolls  Pins    Score    Total
     1  1      X          19       19
     2  2-3    8 1         9       28
@@ -55,7 +73,13 @@ fn main() {
   game.apply(:change(1, 7)) catch refusal { Console.print("refused: {refusal}") }
   game.apply_all([:change(1, 7), :insert(2, 3)])
 
+  game.apply_marked([:roll(:pins(6)), :roll(:spare)])
+  earlier = game
+  game.apply_frames([:change(1, [:strike]), :remove(2)])
+  Console.print("changed: {game.frames_changed_since(earlier)}")
+
   for frame in game.frames() {
+    Console.print(frame.marks().map(mark => "{mark}").join(" "))
     match frame.score {
       :pending => Console.print("pending")
       :settled(points, total) => Console.print("{points}, for a total of {total}")
@@ -64,20 +88,28 @@ fn main() {
 }
 ```
 
-`game.rolls` has the rolls, and `game.next_turn()` is the roll that's due, or none once the game is
-over.
+`apply_marked` is `apply_all` with a `Mark` for each count of pins: `:strike`, `:spare` or
+`:pins(n)`, where `:pins(0)` is written `-`. `game.rolls` has the rolls, and `game.next_turn()` is
+the roll that's due, or none once the game is over.
 
 ## What's proved
 
 These hold for every call to the library, against the rules as src/rulebook.stet states them:
 
-- A game is always one that could really be bowled. An edit is accepted exactly when the roll that
-  it names is there and the result is such a game.
+- A game is always one that could really be bowled. An edit by roll is accepted exactly when the
+  roll that it names is there and the result is such a game, with every mark in its place.
+- A correction by frame is accepted exactly when the frames that it names are there, and it leaves
+  ten at most, each possible in its place and only the last unfinished. Each frame that it gives
+  then has exactly the rolls given, and each other frame exactly its own.
 - A new game has no rolls. An accepted edit changes the rolls just as asked, and a refused one
   changes nothing.
 - A refusal's reason is true. It names either the first roll asked for that isn't there, with how
   many there were, or the first impossible roll and what's wrong with it. Any frame, ball and pins
-  that it gives are that roll's.
+  that it gives are that roll's. A misplaced mark counts as an impossible roll. For a correction by
+  frame, it names the first missing frame, or else the first wrong one and what's wrong with it.
+- A strike or a spare stands for all the pins that are standing. The frames' marks, entered in order,
+  are a possible game with the same rolls.
+- The changed frames are exactly those whose pins differ, in order.
 - Each frame has the rolls, points and running total that the rules give, and is pending exactly
   while a roll that it counts is missing.
 - Scores depend only on the rolls, and any game can be entered a roll at a time. So a corrected game
@@ -92,15 +124,15 @@ These hold for every call to the library, against the rules as src/rulebook.stet
 These hold for every line that the command answers (`respond` in src/main.stet), against the
 commands as src/grammar.stet states them:
 
-- A line is accepted exactly when it can be read, the rolls that it names are there and the result
-  is a possible game. It then makes just the edits that were typed, in order.
+- A line is accepted exactly when it can be read, it doesn't mix the two kinds of command, and the
+  library accepts its edits, as above. It then makes just the edits that were typed, in order.
 - After an accepted line, unless it has no commands, the game as it now is goes to be laid out as
-  the sheet.
+  the sheet. Its changed frames go with it exactly when the line has a change, insert or remove.
 - The cells that are worked out for a game's sheet have a row for each frame that has begun. They
-  hold the frame's number, roll numbers, pins, score and total, with "pending" for the last two
+  hold the frame's number, roll numbers, marks, score and total, with "pending" for the last two
   exactly while the frame is. That the printed sheet shows those cells is only tested.
 - A refused line changes nothing. It's given the message for its first unreadable command, or else
-  the one for a reason that's true, as above.
+  the one for mixing, or else the one for a reason that's true, as above.
 - Working out the answer never panics.
 
 The proofs take the rulebook and the grammar to be right, and rely on Stet's own libraries. None of
@@ -108,14 +140,15 @@ these rules is checked at run time in place of a proof.
 
 ## What's only tested
 
-- Putting things into words: each reason's message, the sheet's last line, and turning the game's
-  cells into the printed sheet, with every row there and the columns lined up.
+- Putting things into words: each reason's message, the sheet's "Changed frames" line and last line,
+  and turning the game's cells into the printed sheet, with every row there and the columns lined up.
 - The loop in `main`: splitting the input into lines, keeping the game between them, printing each
   answer, the line numbers in messages, and the exit codes.
 
 Both are compared with src/model.tests, a plain model that keeps its own score and writes its own
 sheets and messages, on drawn games and on drawn sessions of the whole command. The model also
-checks the library on every tenth frame and on drawn corrections. test/run.sh tries the built
-program on long input, and on input and output that fail. It also checks that a million edits in one
-correction are answered quickly, wherever they fall. test/package.sh uses the library from another
-project.
+checks the library on every tenth frame and on drawn corrections, by roll and by frame. That the
+marks can be copied from a printed sheet and typed back in is tested on drawn games. test/run.sh
+tries the built program on long input, and on input and output that fail. It also checks that a
+million edits in one correction, of rolls or of frames, are answered quickly, wherever they fall.
+test/package.sh uses the library from another project.
