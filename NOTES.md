@@ -1,10 +1,11 @@
 # Notes
 
 ## Open questions about the spec
-- **Which frame is wrong when a correction makes eleven?** We judge the frames in order, each in its
-  new place. So if a ninth of `X` is pushed into the tenth with a frame still after it, the reason
-  is that frame 10 is unfinished. Frame 11 is named only if the first ten are good. The alternative
-  is to name frame 11 whenever there is one.
+- **Is `-5` a gutter ball and a five, or minus five?** The ticket says that a number with a sign is
+  still one number. But the sheet now prints a frame of 0 and 5 as `-5`, and rule 8 says that it can
+  be typed back in. Rule 8 wins, so `-1` to `-9` are two rolls wherever a word may hold several. As
+  numbers they were always refused. No frame prints as any other signed number, so `-581` is still
+  one number and is refused, though `-5 81` is accepted. Should such longer words be rolls too?
 
 ## What must always hold
 1. The game on record is one that could really be bowled, and no such game is refused.
@@ -20,6 +21,8 @@
    frames that I gave with exactly the rolls given. No roll slides into a neighbouring frame.
 8. Typing the sheet's marks into a new game gives the same game.
 9. The changed frames listed are exactly those whose pins changed.
+10. A word that's read as several rolls does just what those rolls do when typed with spaces, and is
+    refused for the same reason.
 
 ## Other rules that a user would notice
 - The sheet lists only the frames that have begun. A half-bowled frame is pending.
@@ -34,14 +37,18 @@
   roll, like a number there.
 - A mark is judged in the game that the whole line leaves, so `roll 7 /; change 1 6` gives `6 /`,
   and a mark that the same line takes out again isn't judged at all.
-- A mark can't stand for a roll's or a frame's number. `-` alone is a mark, and `-1` is a number.
+- A mark can't stand for a roll's or a frame's number. Those numbers, and the pins of `change ROLL`
+  and `insert ROLL`, are never split into rolls, so there `11` is eleven and `-1` is minus one.
+- When a correction makes eleven frames, the first wrong frame in order is named, each being judged
+  in its new place. Frame 11 is named only if the first ten are good.
 - A frame needs at least one roll. The command can't read a frame with none, and the library refuses
   it as a wrong frame.
 - If a line has several faults, its reason is the first command that can't be read, or else that it
   mixes frame commands with the others, or else the first edit that names a missing roll or frame,
   or else the first impossible roll or wrong frame. Within a frame, it's the first wrong ball.
 - Commands are in lower case. A number is decimal, may have a sign or leading zeros, and is
-  unreadable if it doesn't fit in 64 bits.
+  unreadable if it doesn't fit in 64 bits. That goes for `-` and twenty nines too, which aren't then
+  read as rolls. A word of several rolls may be any length.
 - A last line with no line ending is read like any other, even if it was cut short.
 - If standard error can't be written, the reasons are lost, but the game goes on and a refused line
   still makes the exit code 1.
