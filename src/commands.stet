@@ -72,15 +72,16 @@ fn parse_roll_command(words: [[u8]]) -> List<MarkedEdit> fails Unreadable {
   claim if fails problem { grammar.roll_edits(words) fails problem }
 
   name = words.first() else return []
-
-  // A roll's number is read as pins are, but can't be a mark.
   number = words.get(1)?.to_int()
-  match (name.utf8(), number, parse_marks(words[1..])) {
-    (some("roll"), _, some(marks)) if not marks.is_empty() =>
+  one_roll = if words.size == 3 { parse_mark(words[2]) } else { none }
+  match (name.utf8(), number, one_roll) {
+    (some("roll"), _, _) if words.size > 1 => {
+      marks = parse_marks(words[1..]) else fail :bad_roll
       marks.map(mark => MarkedEdit.roll(mark))
-    (some("change"), some(roll), some([_, mark])) => [:change(roll, mark)]
-    (some("insert"), some(roll), some([_, mark])) => [:insert(roll, mark)]
-    (some("remove"), some(roll), some([_])) => [:remove(roll)]
+    }
+    (some("change"), some(roll), some(mark)) => [:change(roll, mark)]
+    (some("insert"), some(roll), some(mark)) => [:insert(roll, mark)]
+    (some("remove"), some(roll), _) if words.size == 2 => [:remove(roll)]
     (some("roll"), _, _) => fail :bad_roll
     (some("change"), _, _) => fail :bad_change
     (some("insert"), _, _) => fail :bad_insert
@@ -89,13 +90,30 @@ fn parse_roll_command(words: [[u8]]) -> List<MarkedEdit> fails Unreadable {
   }
 }
 
+// Returns a mark for each roll in these words, any of which may hold several.
 fn parse_marks(words: [[u8]]) -> List<Mark>? {
-  claim (result is not none) == every word in words { grammar.is_pins(word) }
-  claim if result is some(marks) { marks == words.map(word => grammar.mark(word)) }
+  claim (result is not none) == grammar.are_rolls(words)
+  claim if result is some(marks) { marks == grammar.marks(words) }
 
   var marks = List<Mark>()
-  for word in words { marks.push(try parse_mark(word)) }
+  for word in words {
+    if is_closed_up(word) {
+      for at in 0..word.size { marks.push(try parse_mark(word[at..at + 1])) }
+    } else {
+      marks.push(try parse_mark(word))
+    }
+  }
+
   marks
+}
+
+// Whether a word is several rolls, with a character for each.
+fn is_closed_up(word: [u8]) -> Bool {
+  claim result == grammar.is_several_rolls(word)
+
+  if word.size < 2 { return false }
+  is_negative_number = word[0] == '-' and word[1..].all(byte => byte.is_digit())
+  not is_negative_number and word.all(byte => byte is 'X' | 'x' | '/' | '-' | '1'..='9')
 }
 
 fn parse_mark(word: [u8]) -> Mark? {

@@ -16,19 +16,41 @@ test "semicolons join commands, and spacing doesn't matter" {
 test "a number may have a sign or leading zeros" {
   expect parse("roll +5 007 -0 -1").by_roll
     == [:roll(:pins(5)), :roll(:pins(7)), :roll(:pins(0)), :roll(:pins(-1))]
-  expect parse(each("roll --", "roll +", "roll --1", "roll 1e1", "roll 0x1")) fails :bad_roll
+  expect parse(each("roll ++", "roll +", "roll +-1", "roll 1e1", "roll 0x1")) fails :bad_roll
 }
 
 test "a mark may replace pins, but not a roll's number" {
   expect parse("roll X x / -").by_roll
     == [:roll(:strike), :roll(:strike), :roll(:spare), :roll(:pins(0))]
   expect parse("change 1 X; insert 2 /").by_roll == [:change(1, :strike), :insert(2, :spare)]
-  expect parse(each("roll 7/", "roll XX", "roll 9-")) fails :bad_roll
 
   mark = each("X", "/", "-")
   expect parse("change {mark} 1") fails :bad_change
   expect parse("insert {mark} 1") fails :bad_insert
   expect parse("remove {mark}") fails :bad_remove
+}
+
+test "one word may hold several rolls, and needn't follow the frames" {
+  expect parse(each("roll X 7/ 81", "roll X7/81", "roll x7 /8 1")) == parse("roll X 7 / 8 1")
+  expect parse("roll 11 9- -- --1 -/ -5-") == parse("roll 1 1 9 - - - - - 1 - / - 5 -")
+  expect parse("roll {"9".repeat(20)}").by_roll == List.filled(20, MarkedEdit.roll(:pins(9)))
+  expect parse("change frame 11 X7/; insert frame 12 81").by_frame
+    == [:change(11, [:strike, :pins(7), :spare]), :insert(12, [:pins(8), :pins(1)])]
+}
+
+test "a number with a sign or a 0 is one roll, and no other word may have a 0 or a plus" {
+  (word, pins) = each(("10", 10), ("70", 70), ("07", 7), ("+11", 11), ("-11", -11), ("-05", -5))
+  expect parse("roll {word}").by_roll == [:roll(:pins(pins))]
+  expect parse("roll {each("X0", "X10", "10X", "0-", "--0", "+7/", "7+1", "7/q")}") fails :bad_roll
+}
+
+test "a change or insert by roll takes one roll, and a roll's number is never split" {
+  expect parse("change 11 11; insert 12 -5; remove 21").by_roll
+    == [:change(11, :pins(11)), :insert(12, :pins(-5)), :remove(21)]
+
+  word = each("7/", "XX", "--", "99999999999999999999")
+  expect parse("change 1 {word}") fails :bad_change
+  expect parse("insert 1 {word}") fails :bad_insert
 }
 
 test "the first unreadable command gives the reason" {
@@ -39,7 +61,8 @@ test "the first unreadable command gives the reason" {
 test "a line with a mistake anywhere in it is unreadable" {
   expect parse(each("bowl 3", "7", "roll 3; undo")) fails :unknown_command
   expect parse([0xff, ' ', '1']) fails :unknown_command
-  expect parse(each("roll", "roll 3 Y", "roll 1.5", "roll 99999999999999999999")) fails :bad_roll
+  expect parse(each("roll", "roll 3 Y", "roll 1.5")) fails :bad_roll
+  expect parse("roll {each("+", "-", "0")}99999999999999999999") fails :bad_roll
   expect parse(each("change 1", "change 1 2 3")) fails :bad_change
   expect parse(each("insert 1", "insert 1 2 3")) fails :bad_insert
   expect parse(each("remove", "remove 1 2")) fails :bad_remove
@@ -55,7 +78,7 @@ test "each frame command is read as its edit" {
 }
 
 test "a frame command needs a frame's number, and pins unless it's a remove" {
-  operands = each("", "1", "X 1", "- 1", "1 7/", "1 7 Y")
+  operands = each("", "1", "X 1", "- 1", "1 X0", "1 7 Y")
   expect parse("change frame {operands}") fails :bad_change_frame
   expect parse("insert frame {operands}") fails :bad_insert_frame
   expect parse("remove frame {each("", "X", "1 2", "1 Y")}") fails :bad_remove_frame

@@ -35,15 +35,13 @@ pub spec fn is_frame_command(words: [List<u8>]) -> Bool {
 pub spec fn frame_edit(words: [List<u8>]) -> FrameEdit fails Unreadable {
   require is_frame_command(words)
 
-  is_frame_and_pins = words.size >= 4
-    and is_number(words[2])
-    and every word in words[3..] { is_pins(word) }
+  is_frame_and_pins = words.size >= 4 and is_number(words[2]) and are_rolls(words[3..])
   if words[0] == "change" {
     if not is_frame_and_pins { fail :bad_change_frame }
-    FrameEdit.change(frame: number(words[2]), marks: words[3..].map(word => mark(word)))
+    FrameEdit.change(frame: number(words[2]), marks: marks(words[3..]))
   } else if words[0] == "insert" {
     if not is_frame_and_pins { fail :bad_insert_frame }
-    FrameEdit.insert(frame: number(words[2]), marks: words[3..].map(word => mark(word)))
+    FrameEdit.insert(frame: number(words[2]), marks: marks(words[3..]))
   } else {
     if not (words.size == 3 and is_number(words[2])) { fail :bad_remove_frame }
     FrameEdit.remove(frame: number(words[2]))
@@ -55,8 +53,8 @@ pub spec fn roll_edits(words: [List<u8>]) -> [MarkedEdit] fails Unreadable {
   operands = words[1..]
   is_roll_and_pins = operands.size == 2 and is_number(operands[0]) and is_pins(operands[1])
   if name == "roll" {
-    if not (operands.size >= 1 and every word in operands { is_pins(word) }) { fail :bad_roll }
-    operands.map(word => MarkedEdit.roll(mark(word)))
+    if not (operands.size >= 1 and are_rolls(operands)) { fail :bad_roll }
+    marks(operands).map(pins => MarkedEdit.roll(pins))
   } else if name == "change" {
     if not is_roll_and_pins { fail :bad_change }
     [MarkedEdit.change(roll: number(operands[0]), pins: mark(operands[1]))]
@@ -71,6 +69,25 @@ pub spec fn roll_edits(words: [List<u8>]) -> [MarkedEdit] fails Unreadable {
   }
 }
 
+// Whether these words can be the `PINS...` of a command.
+pub spec fn are_rolls(words: [List<u8>]) -> Bool {
+  every word in words { is_pins(word) or is_several_rolls(word) }
+}
+
+pub spec fn marks(words: [List<u8>]) -> [Mark] { words.flat_map(word => word_marks(word)) }
+
+pub spec fn word_marks(word: [u8]) -> [Mark] {
+  if is_several_rolls(word) { word.map(character => mark([character])) } else { [mark(word)] }
+}
+
+// Each character is a roll, unless the word is a number with a sign or a 0 in it, of whatever size.
+pub spec fn is_several_rolls(word: [u8]) -> Bool {
+  word.size >= 2
+    and (every character in word { character != '0' and is_pins([character]) })
+    and not (word[0] == '-' and parsed_int(word) is not none)
+}
+
+// Whether a word is one roll.
 pub spec fn is_pins(word: [u8]) -> Bool {
   word == "X" or word == "x" or word == "/" or word == "-" or is_number(word)
 }

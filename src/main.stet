@@ -27,6 +27,11 @@ import ./sheet
 // fresh rack whenever all ten are down. A mark is judged where it lands in the game that the whole
 // line leaves, and from then on it's just its pins.
 //
+// In PINS..., one word may hold several rolls, with a character for each: X, x, /, - or a digit
+// from 1 to 9. So roll X 7/ 81 enters five rolls, as does roll X7/81, and 11 is two rolls of one
+// pin. A number with a sign or a 0 in it, such as 10, 07 or +7, is one roll.
+// change ROLL PINS and insert ROLL PINS take just one roll.
+//
 // ROLL is a roll's number on the sheet. Commands that are joined by ; are made as one correction,
 // and each numbers the rolls as the one before it left them. So after a remove or an insert, later
 // rolls have new numbers: remove 1; remove 1 takes out the first two. An edit by roll may move

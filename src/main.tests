@@ -142,6 +142,7 @@ test "the help lists the commands, and there are no other arguments" with scenar
       "insert frame N PINS...",
       "remove frame N",
       "X or x is a strike",
+      "one word may hold several rolls",
       "can't be mixed",
       "Changed frames",
     ] {
@@ -172,6 +173,29 @@ test "typing the sheet's marks into a new game gives the same game" (balls: [Bal
     var game = Game.new()
     _ = respond(edit game, "roll {marks.join(" ")}")
     expect game.rolls == rolls[..count]
+  }
+}
+
+// Returns the sheet or the reason that a line is answered with, and the rolls that it leaves.
+fn outcome(rolls: [Int], line: Str) -> (Text, List<Int>) {
+  var game = Game.of(rolls)
+  answer = respond(edit game, line) catch refused { refused.reason }
+  (answer, game.rolls)
+}
+
+test "a word of up to three rolls is answered as they are with spaces" {
+  rolls = each(List<Int>(), [7], List.filled(9, 10) + [3])
+  command = each("roll", "insert frame 1", "change frame 10")
+  characters = ["X", "x", "/", "-", "1", "5", "9"]
+  for first in characters {
+    for second in characters {
+      for third in characters.map(character => copy character) + [""] {
+        word = "{first}{second}{third}"
+        if first == "-" and word.to_int() is not none { continue }  // It's one number.
+        expect outcome(rolls, "{command} {word}")
+          == outcome(rolls, "{command} {first} {second} {third}")
+      }
+    }
   }
 }
 

@@ -195,7 +195,7 @@ fn misplacing(mark: Mark) -> Text {
 pub fn typed(steps: [MarkedEdit]) -> Text {
   steps
     .map(step => match step {
-      :roll(pins) => "roll {typed_mark(pins)}"
+      :roll(pins) => "roll {typed_unsplit(pins)}"
       :change(roll, pins) => "change {roll} {typed_mark(pins)}"
       :insert(roll, pins) => "insert {roll} {typed_mark(pins)}"
       :remove(roll) => "remove {roll}"
@@ -206,8 +206,8 @@ pub fn typed(steps: [MarkedEdit]) -> Text {
 pub fn typed_by_frame(steps: [FrameEdit]) -> Text {
   steps
     .map(step => match step {
-      :change(frame, marks) => "change frame {frame} {marks.map(typed_mark).join(" ")}"
-      :insert(frame, marks) => "insert frame {frame} {marks.map(typed_mark).join(" ")}"
+      :change(frame, marks) => "change frame {frame} {marks.map(typed_unsplit).join(" ")}"
+      :insert(frame, marks) => "insert frame {frame} {marks.map(typed_unsplit).join(" ")}"
       :remove(frame) => "remove frame {frame}"
     })
     .join("; ")
@@ -219,6 +219,11 @@ fn typed_mark(mark: Mark) -> Text {
     :strike => "X"
     :spare => "/"
   }
+}
+
+// Where a word may hold several rolls, it takes a sign to keep a number such as 11 in one piece.
+fn typed_unsplit(mark: Mark) -> Text {
+  if mark is :pins(count) and count > 10 { "+{count}" } else { typed_mark(mark) }
 }
 
 fn place(turn: Turn) -> Text { "roll {turn.roll} (frame {turn.frame}, ball {turn.ball})" }

@@ -53,7 +53,7 @@ if [ -c /dev/full ]; then
   expect_text err 'bowl: '
 
   # A reason that can't be written doesn't stop the game, and the exit code still tells of it.
-  printf 'roll 11\nroll 3 4\n' > in
+  printf 'roll +11\nroll 3 4\n' > in
   expect_exit 1 sh -c '"$PROGRAM" < in 2> /dev/full'
   expect_text out '    1  1-2    3 4       7      7'
 fi
