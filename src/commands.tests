@@ -14,7 +14,7 @@ test "semicolons join commands, and spacing doesn't matter" {
 }
 
 test "a number may have a sign or leading zeros" {
-  expect parse("roll +5 007 -0 -1").by_roll
+  expect parse("roll +5 007 -0 -01").by_roll
     == [:roll(:pins(5)), :roll(:pins(7)), :roll(:pins(0)), :roll(:pins(-1))]
   expect parse(each("roll ++", "roll +", "roll +-1", "roll 1e1", "roll 0x1")) fails :bad_roll
 }
@@ -42,6 +42,12 @@ test "a number with a sign or a 0 is one roll, and no other word may have a 0 or
   (word, pins) = each(("10", 10), ("70", 70), ("07", 7), ("+11", 11), ("-11", -11), ("-05", -5))
   expect parse("roll {word}").by_roll == [:roll(:pins(pins))]
   expect parse("roll {each("X0", "X10", "10X", "0-", "--0", "+7/", "7+1", "7/q")}") fails :bad_roll
+}
+
+test "-1 to -9 are a gutter ball and a second roll" {
+  pins = each(1..10)
+  command = each("roll", "change frame 1", "insert frame 1")
+  expect parse("{command} -{pins}") == parse("{command} 0 {pins}")
 }
 
 test "a change or insert by roll takes one roll, and a roll's number is never split" {

@@ -81,10 +81,11 @@ pub spec fn word_marks(word: [u8]) -> [Mark] {
 }
 
 // Each character is a roll, unless the word is a number with a sign or a 0 in it, of whatever size.
+// But `-1` to `-9` are frames on the sheet, so they're two rolls.
 pub spec fn is_several_rolls(word: [u8]) -> Bool {
   word.size >= 2
     and (every character in word { character != '0' and is_pins([character]) })
-    and not (word[0] == '-' and parsed_int(word) is not none)
+    and (word.size == 2 or not (word[0] == '-' and parsed_int(word) is not none))
 }
 
 // Whether a word is one roll.

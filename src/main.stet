@@ -29,7 +29,8 @@ import ./sheet
 //
 // In PINS..., one word may hold several rolls, with a character for each: X, x, /, - or a digit
 // from 1 to 9. So roll X 7/ 81 enters five rolls, as does roll X7/81, and 11 is two rolls of one
-// pin. A number with a sign or a 0 in it, such as 10, 07 or +7, is one roll.
+// pin. A number with a sign or a 0 in it, such as 10, 07 or +7, is one roll. But -1 to -9 are
+// two, as on the sheet: no pins, and then that many.
 // change ROLL PINS and insert ROLL PINS take just one roll.
 //
 // ROLL is a roll's number on the sheet. Commands that are joined by ; are made as one correction,

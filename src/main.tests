@@ -143,6 +143,7 @@ test "the help lists the commands, and there are no other arguments" with scenar
       "remove frame N",
       "X or x is a strike",
       "one word may hold several rolls",
+      "-1 to -9",
       "can't be mixed",
       "Changed frames",
     ] {
@@ -191,7 +192,7 @@ test "a word of up to three rolls is answered as they are with spaces" {
     for second in characters {
       for third in characters.map(character => copy character) + [""] {
         word = "{first}{second}{third}"
-        if first == "-" and word.to_int() is not none { continue }  // It's one number.
+        if word.to_int() is some(number) and number < -9 { continue }  // It's one number.
         expect outcome(rolls, "{command} {word}")
           == outcome(rolls, "{command} {first} {second} {third}")
       }

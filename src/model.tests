@@ -221,9 +221,13 @@ fn typed_mark(mark: Mark) -> Text {
   }
 }
 
-// Where a word may hold several rolls, it takes a sign to keep a number such as 11 in one piece.
+// Where a word may hold several rolls, it takes a sign or a 0 to keep 11 or -1 in one piece.
 fn typed_unsplit(mark: Mark) -> Text {
-  if mark is :pins(count) and count > 10 { "+{count}" } else { typed_mark(mark) }
+  match mark {
+    :pins(count) if count > 10 => "+{count}"
+    :pins(count) if -10 < count < 0 => "-0{-count}"
+    else => typed_mark(mark)
+  }
 }
 
 fn place(turn: Turn) -> Text { "roll {turn.roll} (frame {turn.frame}, ball {turn.ball})" }
