@@ -42,14 +42,14 @@ line, including any that appeared or disappeared, or says "none". Here the first
 $ printf 'roll X 8 1 X\nchange 1 7\nchange frame 1 7 /\n' | tmp/main
 Frame  Rolls  Pins    Score    Total
     1  1      X          19       19
-    2  2-3    8 1         9       28
+    2  2-3    81          9       28
     3  4      X     pending  pending
 Next is roll 5 (frame 4, ball 1), with 10 standing.
 
 bowl: line 2 refused: roll 2 (frame 1, ball 2) would knock down 8 pins with only 3 standing
 Frame  Rolls  Pins    Score    Total
-    1  1-2    7 /        18       18
-    2  3-4    8 1         9       27
+    1  1-2    7/         18       18
+    2  3-4    81          9       27
     3  5      X     pending  pending
 Changed frames: 1.
 Next is roll 6 (frame 4, ball 1), with 10 standing.

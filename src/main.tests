@@ -163,18 +163,22 @@ test "the help shows truly how joined commands number the rolls" with scenarios 
   })
 }
 
+fn expect_sheet_to_read_back(rolls: [Int]) {
+  rows = sheet.render(Game.of(rolls)).lines()
+  marks = rows[1..rows.size - 1].map(row => row.words().list()[2])
+
+  var game = Game.new()
+  _ = respond(edit game, "roll {marks.join(" ")}")
+  expect game.rolls == rolls
+}
+
 test "typing the sheet's marks into a new game gives the same game" (balls: [Ball; 21]) {
   rolls = model.whole_game(balls)
-  for count in 1..=rolls.size {
-    // Only the Pins column has single spaces inside it, and the columns are two or more apart.
-    rows = sheet.render(Game.of(rolls[..count])).lines()
-    marks =
-      rows[1..rows.size - 1].map(row => row.split_text("  ").filter(cell => not cell.is_blank())[2])
+  for count in 1..=rolls.size { expect_sheet_to_read_back(rolls[..count]) }
+}
 
-    var game = Game.new()
-    _ = respond(edit game, "roll {marks.join(" ")}")
-    expect game.rolls == rolls[..count]
-  }
+test "so does a sheet with any frame that begins with a gutter ball" {
+  expect_sheet_to_read_back(List.filled(each(0, 9), 10) + [0, each(0..11)])
 }
 
 // Returns the sheet or the reason that a line is answered with, and the rolls that it leaves.
@@ -244,9 +248,9 @@ test "marks and numbers are both shown as marks" with scenarios {
     stdout: """
       Frame  Rolls  Pins    Score    Total
           1  1      X          20       20
-          2  2-3    7 /        19       39
-          3  4-5    9 -         9       48
-          4  6-7    - /        20       68
+          2  2-3    7/         19       39
+          3  4-5    9-          9       48
+          4  6-7    -/         20       68
           5  8      X     pending  pending
       Next is roll 9 (frame 6, ball 1), with 10 standing.
 
@@ -266,29 +270,29 @@ test "changing a frame leaves the later ones alone" with scenarios {
       """,
     stdout: """
       Frame  Rolls  Pins  Score  Total
-          1  1-2    7 2       9      9
-          2  3-4    4 4       8     17
-          3  5-6    3 3       6     23
+          1  1-2    72        9      9
+          2  3-4    44        8     17
+          3  5-6    33        6     23
       Next is roll 7 (frame 4, ball 1), with 10 standing.
 
       Frame  Rolls  Pins  Score  Total
           1  1      X        18     18
-          2  2-3    4 4       8     26
-          3  4-5    3 3       6     32
+          2  2-3    44        8     26
+          3  4-5    33        6     32
       Changed frames: 1.
       Next is roll 6 (frame 4, ball 1), with 10 standing.
 
       Frame  Rolls  Pins  Score  Total
-          1  1-2    9 /      14     14
-          2  3-4    4 4       8     22
-          3  5-6    3 3       6     28
+          1  1-2    9/       14     14
+          2  3-4    44        8     22
+          3  5-6    33        6     28
       Changed frames: 1.
       Next is roll 7 (frame 4, ball 1), with 10 standing.
 
       Frame  Rolls  Pins  Score  Total
-          1  1-2    9 /      14     14
-          2  3-4    4 4       8     22
-          3  5-6    3 3       6     28
+          1  1-2    9/       14     14
+          2  3-4    44        8     22
+          3  5-6    33        6     28
       Changed frames: none.
       Next is roll 7 (frame 4, ball 1), with 10 standing.
 
@@ -306,15 +310,15 @@ test "changing a roll to a strike regroups the later frames, and lists them" wit
       """,
     stdout: """
       Frame  Rolls  Pins  Score  Total
-          1  1-2    7 2       9      9
-          2  3-4    4 4       8     17
-          3  5-6    3 3       6     23
+          1  1-2    72        9      9
+          2  3-4    44        8     17
+          3  5-6    33        6     23
       Next is roll 7 (frame 4, ball 1), with 10 standing.
 
       Frame  Rolls  Pins    Score    Total
           1  1      X          16       16
-          2  2-3    2 4         6       22
-          3  4-5    4 3         7       29
+          2  2-3    24          6       22
+          3  4-5    43          7       29
           4  6      3     pending  pending
       Changed frames: 1, 2, 3, 4.
       Next is roll 7 (frame 4, ball 2), with 7 standing.
@@ -335,17 +339,17 @@ test "a mark is judged where it lands, and is then just its pins" with scenarios
       """,
     stdout: """
       Frame  Rolls  Pins    Score    Total
-          1  1-2    7 /   pending  pending
+          1  1-2    7/    pending  pending
       Next is roll 3 (frame 2, ball 1), with 10 standing.
 
       Frame  Rolls  Pins  Score  Total
-          1  1-2    6 3       9      9
+          1  1-2    63        9      9
       Changed frames: 1.
       Next is roll 3 (frame 2, ball 1), with 10 standing.
 
       Frame  Rolls  Pins    Score    Total
           1  1      X          20       20
-          2  2-3    8 /   pending  pending
+          2  2-3    8/    pending  pending
       Changed frames: 1, 2.
       Next is roll 4 (frame 3, ball 1), with 10 standing.
 
@@ -373,21 +377,21 @@ test "a frame has to have begun, and only the last may be unfinished" with scena
     stdout: """
       Frame  Rolls  Pins    Score    Total
           1  1      X          19       19
-          2  2-3    8 1         9       28
+          2  2-3    81          9       28
           3  4      7     pending  pending
       Next is roll 5 (frame 3, ball 2), with 3 standing.
 
       Frame  Rolls  Pins    Score    Total
           1  1      X          20       20
-          2  2-3    6 /        18       38
-          3  4-5    8 1         9       47
+          2  2-3    6/         18       38
+          3  4-5    81          9       47
           4  6      7     pending  pending
       Changed frames: 2, 3, 4.
       Next is roll 7 (frame 4, ball 2), with 3 standing.
 
       Frame  Rolls  Pins    Score    Total
-          1  1-2    6 /        18       18
-          2  3-4    8 1         9       27
+          1  1-2    6/         18       18
+          2  3-4    81          9       27
           3  5      7     pending  pending
       Changed frames: 1, 2, 3, 4.
       Next is roll 6 (frame 3, ball 2), with 3 standing.
@@ -414,30 +418,30 @@ test "a tenth with bonus rolls can't end up as the ninth" with scenarios {
 
       """,
     stdout: """
-      Frame  Rolls  Pins   Score  Total
-          1  1-2    9 -        9      9
-          2  3      X         30     39
-          3  4      X         30     69
-          4  5      X         30     99
-          5  6      X         30    129
-          6  7      X         30    159
-          7  8      X         30    189
-          8  9      X         30    219
-          9  10     X         20    239
-         10  11-13  X - /     20    259
+      Frame  Rolls  Pins  Score  Total
+          1  1-2    9-        9      9
+          2  3      X        30     39
+          3  4      X        30     69
+          4  5      X        30     99
+          5  6      X        30    129
+          6  7      X        30    159
+          7  8      X        30    189
+          8  9      X        30    219
+          9  10     X        20    239
+         10  11-13  X-/      20    259
       The game is over.
 
-      Frame  Rolls  Pins   Score  Total
-          1  1      X         29     29
-          2  2      X         19     48
-          3  3-4    9 -        9     57
-          4  5      X         30     87
-          5  6      X         30    117
-          6  7      X         30    147
-          7  8      X         30    177
-          8  9      X         30    207
-          9  10     X         20    227
-         10  11-13  X - /     20    247
+      Frame  Rolls  Pins  Score  Total
+          1  1      X        29     29
+          2  2      X        19     48
+          3  3-4    9-        9     57
+          4  5      X        30     87
+          5  6      X        30    117
+          6  7      X        30    147
+          7  8      X        30    177
+          8  9      X        30    207
+          9  10     X        20    227
+         10  11-13  X-/      20    247
       Changed frames: 1, 3.
       The game is over.
 
@@ -474,7 +478,7 @@ test "a ninth of X may become the tenth, and then waits for two more rolls" with
       Next is roll 10 (frame 10, ball 1), with 10 standing.
 
       Frame  Rolls  Pins    Score    Total
-          1  1-2    7 2         9        9
+          1  1-2    72          9        9
           2  3      X          30       39
           3  4      X          30       69
           4  5      X          30       99
@@ -487,17 +491,17 @@ test "a ninth of X may become the tenth, and then waits for two more rolls" with
       Changed frames: 1, 10.
       Next is roll 12 (frame 10, ball 2), with 10 standing.
 
-      Frame  Rolls  Pins   Score  Total
-          1  1-2    7 2        9      9
-          2  3      X         30     39
-          3  4      X         30     69
-          4  5      X         30     99
-          5  6      X         30    129
-          6  7      X         30    159
-          7  8      X         30    189
-          8  9      X         27    216
-          9  10     X         20    236
-         10  11-13  7 / X     20    256
+      Frame  Rolls  Pins  Score  Total
+          1  1-2    72        9      9
+          2  3      X        30     39
+          3  4      X        30     69
+          4  5      X        30     99
+          5  6      X        30    129
+          6  7      X        30    159
+          7  8      X        30    189
+          8  9      X        27    216
+          9  10     X        20    236
+         10  11-13  7/X      20    256
       Changed frames: 10.
       The game is over.
 
@@ -520,7 +524,7 @@ test "frame commands can't be mixed with the others" with scenarios {
       """,
     stdout: """
       Frame  Rolls  Pins  Score  Total
-          1  1-2    7 2       9      9
+          1  1-2    72        9      9
       Next is roll 3 (frame 2, ball 1), with 10 standing.
 
       Frame  Rolls  Pins  Score  Total

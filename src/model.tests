@@ -41,9 +41,9 @@ fn Card.write(edit self, roll: Int, pins: Int) fails Refusal {
   current.rolls.push(pins)
   left = turn.standing - pins
   current.marks.add(match (left, pins) {
-    (0, _) => if @is_fresh_rack { " X" } else { " /" }
-    (_, 0) => " -"
-    else => " {pins}"
+    (0, _) => if @is_fresh_rack { "X" } else { "/" }
+    (_, 0) => "-"
+    else => "{pins}"
   })
 
   is_strike_or_spare = left == 0 and current.points == 10 and turn.ball < 3
@@ -122,7 +122,7 @@ pub fn sheet_for(rolls: [Int], earlier: List<Int>? = none) -> Text fails Refusal
       ["{entry.points}", "{total}"]
     }
 
-    front: List<Text> = ["{rows.size}", span, entry.marks.trim()]
+    front: List<Text> = ["{rows.size}", span, entry.marks]
     rows.push(front + scores)
   }
 

@@ -32,8 +32,8 @@ spec fn is_true_row(shown: [Text], frame: Int, rolls: [Int]) -> Bool {
 spec fn lists_marks(shown: Str, rolls: [Int]) -> Bool {
   match rolls {
     [_] => shown == mark_at(rolls, 0)
-    [_, _] => shown == mark_at(rolls, 0) + " " + mark_at(rolls, 1)
-    [_, _, _] => shown == mark_at(rolls, 0) + " " + mark_at(rolls, 1) + " " + mark_at(rolls, 2)
+    [_, _] => shown == mark_at(rolls, 0) + mark_at(rolls, 1)
+    [_, _, _] => shown == mark_at(rolls, 0) + mark_at(rolls, 1) + mark_at(rolls, 2)
     else => false
   }
 }
@@ -82,5 +82,5 @@ fn pins_cell(frame: Frame) -> Text {
 
   marks = frame.marks().map(mark => "{mark}")
   prove every at, mark in marks { mark == mark_at(frame.rolls, at) }
-  marks.join(" ")
+  marks.join("")
 }

@@ -4,7 +4,7 @@ test "a frame that's waiting shows as pending, and so does its total" {
   expect render(Game.of([10, 7, 3, 10, 4])) == """
     Frame  Rolls  Pins    Score    Total
         1  1      X          20       20
-        2  2-3    7 /        20       40
+        2  2-3    7/         20       40
         3  4      X     pending  pending
         4  5      4     pending  pending
     Next is roll 6 (frame 4, ball 2), with 6 standing.
@@ -14,17 +14,17 @@ test "a frame that's waiting shows as pending, and so does its total" {
 
 test "a finished game shows all ten frames" {
   expect render(Game.of([10, 7, 3, 9, 0, 10, 0, 8, 8, 2, 0, 6, 10, 10, 10, 8, 1])) == """
-    Frame  Rolls  Pins   Score  Total
-        1  1      X         20     20
-        2  2-3    7 /       19     39
-        3  4-5    9 -        9     48
-        4  6      X         18     66
-        5  7-8    - 8        8     74
-        6  9-10   8 /       10     84
-        7  11-12  - 6        6     90
-        8  13     X         30    120
-        9  14     X         28    148
-       10  15-17  X 8 1     19    167
+    Frame  Rolls  Pins  Score  Total
+        1  1      X        20     20
+        2  2-3    7/       19     39
+        3  4-5    9-        9     48
+        4  6      X        18     66
+        5  7-8    -8        8     74
+        6  9-10   8/       10     84
+        7  11-12  -6        6     90
+        8  13     X        30    120
+        9  14     X        28    148
+       10  15-17  X81      19    167
     The game is over.
 
     """

@@ -26,13 +26,13 @@ END
 cat > expected <<'END'
 Frame  Rolls  Pins    Score    Total
     1  1      X          19       19
-    2  2-3    8 1         9       28
+    2  2-3    81          9       28
     3  4      X     pending  pending
 Next is roll 5 (frame 4, ball 1), with 10 standing.
 
 Frame  Rolls  Pins    Score    Total
-    1  1-2    7 /        18       18
-    2  3-4    8 1         9       27
+    1  1-2    7/         18       18
+    2  3-4    81          9       27
     3  5      X     pending  pending
 Changed frames: 1.
 Next is roll 6 (frame 4, ball 1), with 10 standing.
@@ -55,7 +55,7 @@ if [ -c /dev/full ]; then
   # A reason that can't be written doesn't stop the game, and the exit code still tells of it.
   printf 'roll +11\nroll 3 4\n' > in
   expect_exit 1 sh -c '"$PROGRAM" < in 2> /dev/full'
-  expect_text out '    1  1-2    3 4       7      7'
+  expect_text out '    1  1-2    34        7      7'
 fi
 
 # A long session: the longest game, and then 20,000 corrections.
@@ -81,7 +81,7 @@ awk 'BEGIN {
   print ""
 }' > in
 expect_exit 0 timeout 20 "$PROGRAM" < in
-expect_text out '    1  1-2    3 4       7      7'
+expect_text out '    1  1-2    34        7      7'
 
 # Each kind of correction is as quick, at the front of two million rolls or further in.
 for edit in 'change %d 0' 'insert %d 0' 'remove %d'; do
@@ -118,7 +118,7 @@ for frame in 1 250000; do
     print ""
   }' > in
   expect_exit 0 timeout 20 "$PROGRAM" < in
-  expect_text out '    1  1-2    3 4       7      7'
+  expect_text out '    1  1-2    34        7      7'
   expect_text out 'Changed frames: 1.'
 done
 
