@@ -105,6 +105,24 @@ awk 'BEGIN { printf "insert frame 1"; for (i = 0; i < 1000000; i++) printf " X";
 expect_exit 1 timeout 20 "$PROGRAM" < in
 expect_text err 'frame 1 would have too many rolls'
 
+# So is one word of two million rolls, or one that proves not to be rolls only at its end.
+expect_long_word_refused() {
+  awk -v start="$1" -v pair="$2" -v end="$3" 'BEGIN {
+    printf "%s", start
+    for (i = 0; i < 1000000; i++) printf "%s", pair
+    print end
+  }' > in
+  expect_exit 1 timeout 20 "$PROGRAM" < in
+  expect_text err "$4"
+}
+
+expect_long_word_refused 'roll ' 7/ '' 'roll 22 would be a fourth roll'
+expect_long_word_refused 'roll ' 11 '' 'roll 21 would be a third roll'
+expect_long_word_refused 'roll -' 11 - 'roll 21 would be a third roll'
+expect_long_word_refused 'insert frame 1 ' XX '' 'frame 1 would have too many rolls'
+expect_long_word_refused 'roll ' 11 0 'expected: roll PINS...'
+expect_long_word_refused 'roll ' XX q 'expected: roll PINS...'
+
 # One correction that inserts half a million frames, and changes and removes all but one of them,
 # at the front or further in.
 for frame in 1 250000; do
