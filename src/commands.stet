@@ -34,6 +34,7 @@ pub fn parse(line: [u8]) -> Edits fails Unreadable {
     invariant if rest fails problem { whole fails problem }
 
     words = command.words().list()
+    proof grammar.words_fit_in_their_command(command)
     if parse_frame_command(words) is some(step) {
       steps.by_frame.push(step)
     } else {
@@ -47,6 +48,7 @@ pub fn parse(line: [u8]) -> Edits fails Unreadable {
 
 // Returns none for any command but a change, insert or remove of a frame.
 fn parse_frame_command(words: [[u8]]) -> FrameEdit? fails Unreadable {
+  proved require grammar.bytes_in(words) <= Size.max_items()
   claim if succeeds { (result is not none) == grammar.is_frame_command(words) }
   claim if succeeds and result is some(step) { step == grammar.frame_edit(words) }
   claim if fails problem {
@@ -96,9 +98,17 @@ fn parse_marks(words: [[u8]]) -> List<Mark>? {
   claim if result is some(marks) { marks == grammar.marks(words) }
 
   var marks = List<Mark>()
-  for word in words {
+  for index, word in words {
+    spec earlier = grammar.marks(words[..index])
+
+    invariant grammar.are_rolls(words[..index]) and marks == earlier
+
     if is_closed_up(word) {
-      for at in 0..word.size { marks.push(try parse_mark(word[at..at + 1])) }
+      for at in 0..word.size {
+        invariant marks == earlier + grammar.word_marks(word)[..at]
+
+        marks.push(try parse_mark(word[at..at + 1]))
+      }
     } else {
       marks.push(try parse_mark(word))
     }

@@ -15,13 +15,19 @@ pub spec fn line_edits(line: [u8]) -> Edits fails Unreadable {
 }
 
 pub spec fn joined_edits(parts: [List<u8>]) -> Edits fails Unreadable {
+  require every part in parts { part.size <= Size.max_items() }
+
   first = parts.first() else return Edits { by_roll: [], by_frame: [] }
-  own = command_edits(first.word_list())
+  own = command_edits(first)
   rest = joined_edits(parts[1..])
   Edits { by_roll: own.by_roll + rest.by_roll, by_frame: own.by_frame + rest.by_frame }
 }
 
-spec fn command_edits(words: [List<u8>]) -> Edits fails Unreadable {
+spec fn command_edits(command: [u8]) -> Edits fails Unreadable {
+  require command.size <= Size.max_items()
+
+  words = command.word_list()
+  proof words_fit_in_their_command(command)
   if is_frame_command(words) { return Edits { by_roll: [], by_frame: [frame_edit(words)] } }
   Edits { by_roll: roll_edits(words), by_frame: [] }
 }
@@ -33,7 +39,7 @@ pub spec fn is_frame_command(words: [List<u8>]) -> Bool {
 }
 
 pub spec fn frame_edit(words: [List<u8>]) -> FrameEdit fails Unreadable {
-  require is_frame_command(words)
+  require is_frame_command(words), bytes_in(words) <= Size.max_items()
 
   is_frame_and_pins = words.size >= 4 and is_number(words[2]) and are_rolls(words[3..])
   if words[0] == "change" {
@@ -74,7 +80,20 @@ pub spec fn are_rolls(words: [List<u8>]) -> Bool {
   every word in words { is_pins(word) or is_several_rolls(word) }
 }
 
-pub spec fn marks(words: [List<u8>]) -> [Mark] { words.flat_map(word => word_marks(word)) }
+pub spec fn marks(words: [List<u8>]) -> [Mark] {
+  claim result.size >= words.size
+  claim if are_rolls(words) { result.size <= bytes_in(words) }
+
+  last = words.last() else return []
+  marks(words[..words.size - 1]) + word_marks(last)
+}
+
+pub spec fn bytes_in(words: [List<u8>]) -> Int { words.sum(word => word.size) }
+
+// So a command never has more marks than a list can hold.
+pub proof fn words_fit_in_their_command(command: [u8]) {
+  claim bytes_in(command.word_list()) <= command.size
+}
 
 pub spec fn word_marks(word: [u8]) -> [Mark] {
   if is_several_rolls(word) { word.map(character => mark([character])) } else { [mark(word)] }
