@@ -23,7 +23,7 @@ pub spec fn joined_edits(parts: [List<u8>]) -> Edits fails Unreadable {
   Edits { by_roll: own.by_roll + rest.by_roll, by_frame: own.by_frame + rest.by_frame }
 }
 
-spec fn command_edits(command: [u8]) -> Edits fails Unreadable {
+pub spec fn command_edits(command: [u8]) -> Edits fails Unreadable {
   require command.size <= Size.max_items()
 
   words = command.word_list()

@@ -1,6 +1,7 @@
 // Lays a game out as text, with the roll numbers that a correction needs.
 import unicode
 import ../bowling { Frame, Game }
+import ./grammar
 import ./rulebook
 
 // Returns a row for each frame that has begun, and then a line that says what comes next. After a
@@ -83,4 +84,11 @@ fn pins_cell(frame: Frame) -> Text {
   marks = frame.marks().map(mark => "{mark}")
   prove every at, mark in marks { mark == mark_at(frame.rolls, at) }
   marks.join("")
+}
+
+// Whatever a frame's Pins cell shows, the command reads it as just that frame's marks.
+pub proof fn a_pins_cell_reads_back(game: Game, index: Int) {
+  require 0 <= index < game.frames().size
+  claim grammar.are_rolls([pins_cell(game.frames()[index])])
+  claim grammar.word_marks(pins_cell(game.frames()[index])) == game.frames()[index].marks()
 }
