@@ -65,8 +65,6 @@ proof fn a_spaced_command_is_the_same(closed: [u8], spaced: [u8], at: Int) {
 
   words = closed.word_list()
   start = if words[0] == "roll" { 1 } else { 3 }
-  prove words[start..] == words[start..at] + [words[at]] + words[at + 1..]
-  prove spaced.word_list()[start..] == words[start..at] + characters(words[at]) + words[at + 1..]
   spaced_words_are_the_same(words[start..at], words[at], words[at + 1..])
 }
 
@@ -79,17 +77,12 @@ proof fn spaced_words_are_the_same(front: [List<u8>], word: [u8], back: [List<u8
   each_character_is_a_mark(word)
   marks_join(front, [word])
   marks_join(front, characters(word))
-  marks_join(front + [word], back)
-  marks_join(front + characters(word), back)
 }
 
 proof fn each_character_is_a_mark(word: [u8]) {
   claim grammar.marks(characters(word)) == word.map(character => grammar.mark([character]))
 
-  if word.size > 0 {
-    each_character_is_a_mark(word[..word.size - 1])
-    prove characters(word)[..word.size - 1] == characters(word[..word.size - 1])
-  }
+  if word.size > 0 { each_character_is_a_mark(word[..word.size - 1]) }
 }
 
 proof fn marks_join(front: [List<u8>], back: [List<u8>]) {
