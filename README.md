@@ -22,7 +22,14 @@ the score sheet after each line that it accepts. Nothing is saved.
 PINS is a number or a mark. `X` or `x` is a strike, which has to be the first ball at a fresh rack.
 `/` is a spare, which has to be the second ball at a rack, and `-` is no pins. The tenth frame gets a
 fresh rack whenever all ten are down. Once a mark is accepted it's just its pins, so after
-`roll 7 /`, `change 1 6` leaves `6 3`. The sheet always shows marks.
+`roll 7/`, `change 1 6` leaves `63`. The sheet always shows marks, closed up as on paper.
+
+In `PINS...`, one word may hold several rolls, with a character for each: `X`, `x`, `/`, `-` or a
+digit from 1 to 9. Words needn't follow the frames, so `roll X 7/ 81`, `roll X7/81` and
+`roll X 7 / 8 1` are the same five rolls, and `11` is two rolls of one pin. A number with a sign or
+a 0 in it, such as `10`, `07` or `+7`, is one roll. The exception is `-1` to `-9`, which mean what
+they do on the sheet: no pins, and then that many. Any other word, such as `X0` or `X10`, is
+unreadable. `change ROLL PINS` and `insert ROLL PINS` take just one roll.
 
 ROLL counts from 1 through the whole game, as in the sheet's Rolls column. Commands that are joined
 by `;` are one correction: they're made in order, and only the end result has to be a possible game.
@@ -39,7 +46,7 @@ line, including any that appeared or disappeared, or says "none". Here the first
 7 and 3:
 
 ```text
-$ printf 'roll X 8 1 X\nchange 1 7\nchange frame 1 7 /\n' | tmp/main
+$ printf 'roll X 81 X\nchange 1 7\nchange frame 1 7/\n' | tmp/main
 Frame  Rolls  Pins    Score    Total
     1  1      X          19       19
     2  2-3    81          9       28
@@ -126,11 +133,14 @@ commands as src/grammar.stet states them:
 
 - A line is accepted exactly when it can be read, it doesn't mix the two kinds of command, and the
   library accepts its edits, as above. It then makes just the edits that were typed, in order.
+- A line with a word of several rolls is read as the same edits as it is with spaces between them, or
+  is unreadable for the same reason. A number from 0 to 10 is one roll, however it's written.
 - After an accepted line, unless it has no commands, the game as it now is goes to be laid out as
   the sheet. Its changed frames go with it exactly when the line has a change, insert or remove.
 - The cells that are worked out for a game's sheet have a row for each frame that has begun. They
   hold the frame's number, roll numbers, marks, score and total, with "pending" for the last two
   exactly while the frame is. That the printed sheet shows those cells is only tested.
+- Each frame's Pins cell, typed as a word of `PINS...`, is read as just that frame's marks.
 - A refused line changes nothing. It's given the message for its first unreadable command, or else
   the one for mixing, or else the one for a reason that's true, as above.
 - Working out the answer never panics.
@@ -150,5 +160,5 @@ sheets and messages, on drawn games and on drawn sessions of the whole command. 
 checks the library on every tenth frame and on drawn corrections, by roll and by frame. That the
 marks can be copied from a printed sheet and typed back in is tested on drawn games. test/run.sh
 tries the built program on long input, and on input and output that fail. It also checks that a
-million edits in one correction, of rolls or of frames, are answered quickly, wherever they fall.
-test/package.sh uses the library from another project.
+million edits in one correction, of rolls or of frames, are answered quickly, wherever they fall, as
+is a word of two million rolls. test/package.sh uses the library from another project.
