@@ -104,18 +104,17 @@ the roll that's due, or none once the game is over.
 These hold for every call to the library, against the rules as src/rulebook.stet states them:
 
 - A game is always one that could really be bowled. An edit by roll is accepted exactly when the
-  roll that it names is there and the result is such a game, with every mark in its place.
+  roll that it names is there and the result is such a game, with no misplaced `X` or `/`.
 - A correction by frame is accepted exactly when the frames that it names are there, and it leaves
   ten at most, each possible in its place and only the last unfinished. Each frame that it gives
   then has exactly the rolls given, and each other frame exactly its own.
 - A new game has no rolls. An accepted edit changes the rolls just as asked, and a refused one
   changes nothing.
-- A refusal's reason is true. It names either the first roll asked for that isn't there, with how
-  many there were, or the first impossible roll and what's wrong with it. Any frame, ball and pins
-  that it gives are that roll's. A misplaced mark counts as an impossible roll. For a correction by
-  frame, it names the first missing frame, or else the first wrong one and what's wrong with it.
-- A strike or a spare stands for all the pins that are standing. The frames' marks, entered in order,
-  are a possible game with the same rolls.
+- A refusal's reason is true, and so is every number in it. It names the first roll or frame that
+  was asked for and isn't there. If they're all there, it names the first one that's impossible or
+  has a misplaced mark, and says what's wrong with it.
+- An `X` or a `/` knocks down all the pins that are standing. Entering a game's marks into a new game
+  gives the same rolls.
 - The changed frames are exactly those whose pins differ, in order.
 - Each frame has the rolls, points and running total that the rules give, and is pending exactly
   while a roll that it counts is missing.
@@ -131,19 +130,21 @@ These hold for every call to the library, against the rules as src/rulebook.stet
 These hold for every line that the command answers (`respond` in src/main.stet), against the
 commands as src/grammar.stet states them:
 
-- A line is accepted exactly when it can be read, it doesn't mix the two kinds of command, and the
-  library accepts its edits, as above. It then makes just the edits that were typed, in order.
-- A line with a word of several rolls is read as the same edits as it is with spaces between them, or
-  is unreadable for the same reason. A number from 0 to 10 is one roll, however it's written.
-- After an accepted line, unless it has no commands, the game as it now is goes to be laid out as
-  the sheet. Its changed frames go with it exactly when the line has a change, insert or remove.
-- The cells that are worked out for a game's sheet have a row for each frame that has begun. They
-  hold the frame's number, roll numbers, marks, score and total, with "pending" for the last two
-  exactly while the frame is. That the printed sheet shows those cells is only tested.
-- Each frame's Pins cell, typed as a word of `PINS...`, is read as just that frame's marks.
-- A refused line changes nothing. It's given the message for its first unreadable command, or else
-  the one for mixing, or else the one for a reason that's true, as above.
-- Working out the answer never panics.
+- A line is accepted exactly when it can be read, it doesn't mix frame commands with the others, and
+  the library accepts its edits. It then makes just the edits that were typed, in order.
+- Putting spaces between the rolls of a word doesn't change how the line is read. A number from 0 to
+  10, such as `10` or `07`, is never split into several rolls.
+- Each accepted line that has a command gets a sheet of the game as it now stands. The changed
+  frames come with it exactly when the line has a change, insert or remove.
+- The sheet has a row for each frame that has begun, with the right frame number, roll numbers,
+  marks, score and total. The last two say "pending" exactly while the frame is waiting for a roll.
+- Typing a frame's entry from the Pins column gives just that frame's marks.
+- A refused line changes nothing, and its reason is true. The reason is the first command that can't
+  be read, or else that the line mixes the two kinds of command, or else the library's reason.
+- No line makes `respond` panic.
+
+These proofs cover the rows and reasons that the program works out. That the printed text shows them
+faithfully is only tested, as the next section says.
 
 The proofs take the rulebook and the grammar to be right, and rely on Stet's own libraries. None of
 these rules is checked at run time in place of a proof.
@@ -151,7 +152,7 @@ these rules is checked at run time in place of a proof.
 ## What's only tested
 
 - Putting things into words: each reason's message, the sheet's "Changed frames" line and last line,
-  and turning the game's cells into the printed sheet, with every row there and the columns lined up.
+  and laying the rows out as the printed sheet, with every row there and the columns lined up.
 - The loop in `main`: splitting the input into lines, keeping the game between them, printing each
   answer, the line numbers in messages, and the exit codes.
 
