@@ -792,3 +792,84 @@ test "a change by roll still takes one roll" with scenarios {
       """,
   )
 }
+
+// The tests below are the owner's examples of pins that could be read in two ways.
+test "a dash between two balls is refused" with scenarios {
+  expect_session(
+    input: """
+      roll 7-2 8-1
+      roll 5-3
+      roll 72 81
+
+      """,
+    stdout: """
+      Frame  Rolls  Pins  Score  Total
+          1  1-2    72        9      9
+          2  3-4    81        9     18
+      Next is roll 5 (frame 3, ball 1), with 10 standing.
+
+
+      """,
+    stderr: """
+      bowl: line 1 refused: a word like 7-2 is unclear: write 72, or 7- 2 if the - is a miss
+      bowl: line 2 refused: a word like 7-2 is unclear: write 72, or 7- 2 if the - is a miss
+
+      """,
+  )
+}
+
+test "in every other word of marks, a dash is a miss" with scenarios {
+  expect_session(
+    input: """
+      roll 7-2/ 9-81 7- 2
+      roll 3 XXX X-2
+
+      """,
+    stdout: """
+      Frame  Rolls  Pins    Score    Total
+          1  1-2    7-          7        7
+          2  3-4    2/         19       26
+          3  5-6    9-          9       35
+          4  7-8    81          9       44
+          5  9-10   7-          7       51
+          6  11     2     pending  pending
+      Next is roll 12 (frame 6, ball 2), with 8 standing.
+
+      Frame  Rolls  Pins  Score  Total
+          1  1-2    7-        7      7
+          2  3-4    2/       19     26
+          3  5-6    9-        9     35
+          4  7-8    81        9     44
+          5  9-10   7-        7     51
+          6  11-12  23        5     56
+          7  13     X        30     86
+          8  14     X        30    116
+          9  15     X        20    136
+         10  16-18  X-2      12    148
+      The game is over.
+
+
+      """,
+  )
+}
+
+test "a frame command refuses that dash too, ahead of a later unreadable word" with scenarios {
+  expect_session(
+    input: """
+      roll 72
+      change frame 1 7-2 05
+
+      """,
+    stdout: """
+      Frame  Rolls  Pins  Score  Total
+          1  1-2    72        9      9
+      Next is roll 3 (frame 2, ball 1), with 10 standing.
+
+
+      """,
+    stderr: """
+      bowl: line 2 refused: a word like 7-2 is unclear: write 72, or 7- 2 if the - is a miss
+
+      """,
+  )
+}
