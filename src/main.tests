@@ -204,6 +204,29 @@ test "a word of up to three rolls is answered as they are with spaces" {
   }
 }
 
+// However a frame is written, the game gets just its two balls, or else stays as it was.
+fn expect_frame_or_refusal(written: Str, balls: [Int]) {
+  for command in ["roll", "insert frame 2", "insert frame 2 X; change frame 2"] {
+    (_, rolls) = outcome([10], "{command} {written}")
+    if rolls != [10] { expect rolls[1..] == balls }
+  }
+}
+
+test "whatever is put between a frame's two balls, it never becomes a roll" {
+  separators = List
+    .filled_by(128, code => Char(u8(code)))
+    .filter(character => character is not '0'..='9' | 'X' | 'x' | '/')  // These can only be rolls.
+    .map(character => "{character}")
+
+  for first in 1..=9 {
+    for second in 1..=10 - first {
+      for between in separators + [""] {
+        expect_frame_or_refusal("{first}{between}{second}", [first, second])
+      }
+    }
+  }
+}
+
 // Returns the changed frames that the last of these lines is answered with, if it lists any.
 fn changed_by(lines: [Str]) -> Text? {
   var game = Game.new(), output = ""
