@@ -31,6 +31,11 @@ a 0 in it, such as `10`, `07` or `+7`, is one roll. The exception is `-1` to `-9
 they do on the sheet: no pins, and then that many. Any other word, such as `X0` or `X10`, is
 unreadable. `change ROLL PINS` and `insert ROLL PINS` take just one roll.
 
+A word that could be read in two ways is refused, with a reason that says what to write:
+
+- A `-` between two digits from 1 to 9, as in `7-2`, if that's the whole word. Write `72`, or `7- 2`
+  if the `-` is a miss. In every other word of marks, such as `7-2/`, `9-81` or `X-2`, it's a miss.
+
 ROLL counts from 1 through the whole game, as in the sheet's Rolls column. Commands that are joined
 by `;` are one correction: they're made in order, and only the end result has to be a possible game.
 Each numbers the rolls as the one before it left them, so `remove 1; remove 1` takes out the first

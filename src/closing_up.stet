@@ -12,6 +12,7 @@ spec fn characters(word: [u8]) -> [List<u8>] { word.map(character => [character]
 spec fn is_spaced_out(closed: [u8], spaced: [u8], at: Int) -> Bool {
   words = closed.word_list()
   is_among_pins(words, at)
+    and grammar.is_readable(words[at])
     and grammar.is_several_rolls(words[at])
     and spaced.word_list() == words[..at] + characters(words[at]) + words[at + 1..]
 }
@@ -69,7 +70,7 @@ proof fn a_spaced_command_is_the_same(closed: [u8], spaced: [u8], at: Int) {
 }
 
 proof fn spaced_words_are_the_same(front: [List<u8>], word: [u8], back: [List<u8>]) {
-  require grammar.is_several_rolls(word)
+  require grammar.is_readable(word), grammar.is_several_rolls(word)
   claim grammar.are_rolls(front + [word] + back)
     == grammar.are_rolls(front + characters(word) + back)
   claim grammar.marks(front + [word] + back) == grammar.marks(front + characters(word) + back)

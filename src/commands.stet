@@ -11,6 +11,7 @@ pub table Unreadable | message: Str {
   bad_change_frame   | "expected: change frame N PINS..."
   bad_insert_frame   | "expected: insert frame N PINS..."
   bad_remove_frame   | "expected: remove frame N"
+  unclear_dash       | "a word like 7-2 is unclear: write 72, or 7- 2 if the - is a miss"
   mixed              | "commands by frame and by roll can't be mixed in one line"
 }
 
@@ -57,14 +58,13 @@ fn parse_frame_command(words: [[u8]]) -> FrameEdit? fails Unreadable {
 
   if words.size < 2 or words[1] != "frame" { return none }
   number = words.get(2)?.to_int()
-  operands = if words.size < 3 { none } else { parse_marks(words[3..]) }
-  match (words[0].utf8(), number, operands) {
-    (some("change"), some(frame), some(marks)) if not marks.is_empty() => :change(frame, marks)
-    (some("insert"), some(frame), some(marks)) if not marks.is_empty() => :insert(frame, marks)
-    (some("remove"), some(frame), some([])) => :remove(frame)
-    (some("change"), _, _) => fail :bad_change_frame
-    (some("insert"), _, _) => fail :bad_insert_frame
-    (some("remove"), _, _) => fail :bad_remove_frame
+  match (words[0].utf8(), number) {
+    (some("change"), some(frame)) => :change(frame, parse_marks(words[3..], :bad_change_frame))
+    (some("insert"), some(frame)) => :insert(frame, parse_marks(words[3..], :bad_insert_frame))
+    (some("remove"), some(frame)) if words.size == 3 => :remove(frame)
+    (some("change"), _) => fail :bad_change_frame
+    (some("insert"), _) => fail :bad_insert_frame
+    (some("remove"), _) => fail :bad_remove_frame
     else => none
   }
 }
@@ -77,14 +77,10 @@ fn parse_roll_command(words: [[u8]]) -> List<MarkedEdit> fails Unreadable {
   number = words.get(1)?.to_int()
   one_roll = if words.size == 3 { parse_mark(words[2]) } else { none }
   match (name.utf8(), number, one_roll) {
-    (some("roll"), _, _) if words.size > 1 => {
-      marks = parse_marks(words[1..]) else fail :bad_roll
-      marks.map(mark => MarkedEdit.roll(mark))
-    }
+    (some("roll"), _, _) => parse_marks(words[1..], :bad_roll).map(mark => MarkedEdit.roll(mark))
     (some("change"), some(roll), some(mark)) => [:change(roll, mark)]
     (some("insert"), some(roll), some(mark)) => [:insert(roll, mark)]
     (some("remove"), some(roll), _) if words.size == 2 => [:remove(roll)]
-    (some("roll"), _, _) => fail :bad_roll
     (some("change"), _, _) => fail :bad_change
     (some("insert"), _, _) => fail :bad_insert
     (some("remove"), _, _) => fail :bad_remove
@@ -92,25 +88,29 @@ fn parse_roll_command(words: [[u8]]) -> List<MarkedEdit> fails Unreadable {
   }
 }
 
-// Returns a mark for each roll in these words, any of which may hold several.
-fn parse_marks(words: [[u8]]) -> List<Mark>? {
-  claim (result is not none) == grammar.are_rolls(words)
-  claim if result is some(marks) { marks == grammar.marks(words) }
+// Returns a mark for each roll in these words, any of which may hold several. It fails with
+// the command's `usage` if there are no words, or at one that has no better reason to be refused.
+fn parse_marks(words: [[u8]], usage: Unreadable) -> List<Mark> fails Unreadable {
+  claim succeeds == (words.size > 0 and grammar.are_rolls(words))
+  claim if succeeds { result == grammar.marks(words) }
+  claim if fails problem { problem == grammar.first_problem(words, usage) }
 
+  if words.is_empty() { fail usage }
   var marks = List<Mark>()
   for index, word in words {
     spec earlier = grammar.marks(words[..index])
 
     invariant grammar.are_rolls(words[..index]) and marks == earlier
 
+    if word is ['1'..='9', '-', '1'..='9'] { fail :unclear_dash }
     if is_closed_up(word) {
       for at in 0..word.size {
         invariant marks == earlier + grammar.word_marks(word)[..at]
 
-        marks.push(try parse_mark(word[at..at + 1]))
+        marks.push(parse_mark(word[at..at + 1]) else fail usage)
       }
     } else {
-      marks.push(try parse_mark(word))
+      marks.push(parse_mark(word) else fail usage)
     }
   }
 

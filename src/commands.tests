@@ -50,11 +50,22 @@ test "-1 to -9 are a gutter ball and a second roll" {
   expect parse("{command} -{pins}") == parse("{command} 0 {pins}")
 }
 
+test "a dash between two digits is unclear, unless the word goes on" {
+  command = each("roll", "change frame 1", "insert frame 1")
+  for first in 1..=9 {
+    for second in 1..=9 {
+      expect parse("{command} X {first}-{second} q") fails :unclear_dash
+      expect parse("{command} {first}-{second}1") == parse("{command} {first} 0 {second} 1")
+      expect parse("{command} 1{first}-{second}") == parse("{command} 1 {first} 0 {second}")
+    }
+  }
+}
+
 test "a change or insert by roll takes one roll, and a roll's number is never split" {
   expect parse("change 11 11; insert 12 -5; remove 21").by_roll
     == [:change(11, :pins(11)), :insert(12, :pins(-5)), :remove(21)]
 
-  word = each("7/", "XX", "--", "99999999999999999999")
+  word = each("7/", "XX", "--", "7-2", "99999999999999999999")
   expect parse("change 1 {word}") fails :bad_change
   expect parse("insert 1 {word}") fails :bad_insert
 }

@@ -41,12 +41,14 @@ pub spec fn is_frame_command(words: [List<u8>]) -> Bool {
 pub spec fn frame_edit(words: [List<u8>]) -> FrameEdit fails Unreadable {
   require is_frame_command(words), bytes_in(words) <= Size.max_items()
 
-  is_frame_and_pins = words.size >= 4 and is_number(words[2]) and are_rolls(words[3..])
+  is_frame_and_more = words.size >= 4 and is_number(words[2])
   if words[0] == "change" {
-    if not is_frame_and_pins { fail :bad_change_frame }
+    if not is_frame_and_more { fail :bad_change_frame }
+    if not are_rolls(words[3..]) { fail first_problem(words[3..], :bad_change_frame) }
     FrameEdit.change(frame: number(words[2]), marks: marks(words[3..]))
   } else if words[0] == "insert" {
-    if not is_frame_and_pins { fail :bad_insert_frame }
+    if not is_frame_and_more { fail :bad_insert_frame }
+    if not are_rolls(words[3..]) { fail first_problem(words[3..], :bad_insert_frame) }
     FrameEdit.insert(frame: number(words[2]), marks: marks(words[3..]))
   } else {
     if not (words.size == 3 and is_number(words[2])) { fail :bad_remove_frame }
@@ -59,7 +61,8 @@ pub spec fn roll_edits(words: [List<u8>]) -> [MarkedEdit] fails Unreadable {
   operands = words[1..]
   is_roll_and_pins = operands.size == 2 and is_number(operands[0]) and is_pins(operands[1])
   if name == "roll" {
-    if not (operands.size >= 1 and are_rolls(operands)) { fail :bad_roll }
+    if operands.size == 0 { fail :bad_roll }
+    if not are_rolls(operands) { fail first_problem(operands, :bad_roll) }
     marks(operands).map(pins => MarkedEdit.roll(pins))
   } else if name == "change" {
     if not is_roll_and_pins { fail :bad_change }
@@ -77,7 +80,23 @@ pub spec fn roll_edits(words: [List<u8>]) -> [MarkedEdit] fails Unreadable {
 
 // Whether these words can be the `PINS...` of a command.
 pub spec fn are_rolls(words: [List<u8>]) -> Bool {
-  every word in words { is_pins(word) or is_several_rolls(word) }
+  every word in words { is_readable(word) }
+}
+
+pub spec fn is_readable(word: [u8]) -> Bool {
+  (is_pins(word) or is_several_rolls(word)) and not has_unclear_dash(word)
+}
+
+// The first unreadable word gives the reason, which is the command's `usage` unless it has its own.
+pub spec fn first_problem(words: [List<u8>], usage: Unreadable) -> Unreadable {
+  word = words.first() else return usage
+  if is_readable(word) { return first_problem(words[1..], usage) }
+  if has_unclear_dash(word) { :unclear_dash } else { usage }
+}
+
+// In a word like `7-2`, the dash could be a miss, or could just come between two balls.
+pub spec fn has_unclear_dash(word: [u8]) -> Bool {
+  word.size == 3 and '1' <= word[0] <= '9' and word[1] == '-' and '1' <= word[2] <= '9'
 }
 
 pub spec fn marks(words: [List<u8>]) -> [Mark] {

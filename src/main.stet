@@ -31,6 +31,7 @@ import ./sheet
 // from 1 to 9. So roll X 7/ 81 enters five rolls, as does roll X7/81, and 11 is two rolls of one
 // pin. A number with a sign or a 0 in it, such as 10, 07 or +7, is one roll. But -1 to -9 are
 // two, as on the sheet: no pins, and then that many.
+// A word like 7-2 is refused: write 72, or 7- 2 if the - is a miss.
 // change ROLL PINS and insert ROLL PINS take just one roll.
 //
 // ROLL is a roll's number on the sheet. Commands that are joined by ; are made as one correction,

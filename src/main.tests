@@ -51,6 +51,7 @@ table Typo        | line: Str                 | reason: Str {
   in_change_frame | "roll 0; change frame 1"  | "expected: change frame N PINS..."
   in_insert_frame | "roll 0; insert frame X"  | "expected: insert frame N PINS..."
   in_remove_frame | "roll 0; remove frame"    | "expected: remove frame N"
+  unclear_dash    | "roll 0; roll 1 5-3"      | "a word like 7-2 is unclear: write 72, or 7- 2 if the - is a miss"
   mixed           | "roll 0; remove frame 99" | "commands by frame and by roll can't be mixed in one line"
 }
 
@@ -144,6 +145,7 @@ test "the help lists the commands, and there are no other arguments" with scenar
       "X or x is a strike",
       "one word may hold several rolls",
       "-1 to -9",
+      "A word like 7-2 is refused",
       "can't be mixed",
       "Changed frames",
     ] {
@@ -188,7 +190,7 @@ fn outcome(rolls: [Int], line: Str) -> (Text, List<Int>) {
   (answer, game.rolls)
 }
 
-test "a word of up to three rolls is answered as they are with spaces" {
+test "a word of up to three rolls is answered as they are with spaces, unless it's like 7-2" {
   rolls = each(List<Int>(), [7], List.filled(9, 10) + [3])
   command = each("roll", "insert frame 1", "change frame 10")
   characters = ["X", "x", "/", "-", "1", "5", "9"]
@@ -197,8 +199,10 @@ test "a word of up to three rolls is answered as they are with spaces" {
       for third in characters.map(character => copy character) + [""] {
         word = "{first}{second}{third}"
         if word.to_int() is some(number) and number < -9 { continue }  // It's one number.
+        spaced = outcome(rolls, "{command} {first} {second} {third}")
+        is_unclear = second == "-" and first.to_int() is not none and third.to_int() is not none
         expect outcome(rolls, "{command} {word}")
-          == outcome(rolls, "{command} {first} {second} {third}")
+          == if is_unclear { (Text(Typo.unclear_dash.reason), rolls) } else { spaced }
       }
     }
   }
