@@ -900,3 +900,57 @@ test "a frame command refuses that dash too, ahead of a later unreadable word" w
       """,
   )
 }
+
+test "marks may begin with a miss, but in a change by roll that's a minus sign" with scenarios {
+  expect_session(
+    input: """
+      roll -581
+      change 1 -5
+      change frame 2 -9
+
+      """,
+    stdout: """
+      Frame  Rolls  Pins  Score  Total
+          1  1-2    -5        5      5
+          2  3-4    81        9     14
+      Next is roll 5 (frame 3, ball 1), with 10 standing.
+
+      Frame  Rolls  Pins  Score  Total
+          1  1-2    -5        5      5
+          2  3-4    -9        9     14
+      Changed frames: 2.
+      Next is roll 5 (frame 3, ball 1), with 10 standing.
+
+
+      """,
+    stderr: """
+      bowl: line 2 refused: roll 1 (frame 1, ball 1) can't knock down -5 pins
+
+      """,
+  )
+}
+
+test "marks that begin with a miss may be a whole game" with scenarios {
+  expect_session(
+    input: """
+      roll -1111111111111111111
+
+      """,
+    stdout: """
+      Frame  Rolls  Pins  Score  Total
+          1  1-2    -1        1      1
+          2  3-4    11        2      3
+          3  5-6    11        2      5
+          4  7-8    11        2      7
+          5  9-10   11        2      9
+          6  11-12  11        2     11
+          7  13-14  11        2     13
+          8  15-16  11        2     15
+          9  17-18  11        2     17
+         10  19-20  11        2     19
+      The game is over.
+
+
+      """,
+  )
+}
