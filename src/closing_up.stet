@@ -95,3 +95,13 @@ pub proof fn a_possible_count_is_one_roll(word: [u8]) {
   require grammar.is_number(word), 0 <= grammar.number(word) <= 10
   claim grammar.word_marks(word) is [:pins(count)] and count == grammar.number(word)
 }
+
+spec fn is_mark_character(character: u8) -> Bool { character is 'X' | 'x' | '/' | '-' | '1'..='9' }
+
+// Marks can be closed up into a word of any length, whatever else it then looks like, and it's read
+// as just those marks. Only a word like `7-2` is refused.
+pub proof fn closed_up_marks_are_read_as_written(word: [u8]) {
+  require word.size > 0, every character in word { is_mark_character(character) }
+  claim grammar.is_readable(word) == (word is not ['1'..='9', '-', '1'..='9'])
+  claim grammar.word_marks(word) == word.map(character => grammar.mark([character]))
+}
