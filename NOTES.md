@@ -1,11 +1,7 @@
 # Notes
 
 ## Open questions about the spec
-- **Is `-5` a gutter ball and a five, or minus five?** The ticket says that a number with a sign is
-  still one number. But the sheet now prints a frame of 0 and 5 as `-5`, and rule 8 says that it can
-  be typed back in. Rule 8 wins, so `-1` to `-9` are two rolls wherever a word may hold several. As
-  numbers they were always refused. No frame prints as any other signed number, so `-581` is still
-  one number and is refused, though `-5 81` is accepted. Should such longer words be rolls too?
+None.
 
 ## What must always hold
 1. The game on record is one that could really be bowled, and no such game is refused.
@@ -47,8 +43,7 @@
   mixes frame commands with the others, or else the first edit that names a missing roll or frame,
   or else the first impossible roll or wrong frame. Within a frame, it's the first wrong ball.
 - Commands are in lower case. A number is decimal, may have a sign or leading zeros, and is
-  unreadable if it doesn't fit in 64 bits. That goes for `-` and twenty nines too, which aren't then
-  read as rolls. A word of several rolls may be any length.
+  unreadable if it doesn't fit in 64 bits. A word of several rolls may be any length.
 - A last line with no line ending is read like any other, even if it was cut short.
 - If standard error can't be written, the reasons are lost, but the game goes on and a refused line
   still makes the exit code 1.

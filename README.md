@@ -26,10 +26,10 @@ fresh rack whenever all ten are down. Once a mark is accepted it's just its pins
 
 In `PINS...`, one word may hold several rolls, with a character for each: `X`, `x`, `/`, `-` or a
 digit from 1 to 9. Words needn't follow the frames, so `roll X 7/ 81`, `roll X7/81` and
-`roll X 7 / 8 1` are the same five rolls, and `11` is two rolls of one pin. A number with a sign or
-a 0 in it, such as `10`, `07` or `+7`, is one roll. The exception is `-1` to `-9`, which mean what
-they do on the sheet: no pins, and then that many. Any other word, such as `X0` or `X10`, is
-unreadable. `change ROLL PINS` and `insert ROLL PINS` take just one roll.
+`roll X 7 / 8 1` are the same five rolls, and `11` is two rolls of one pin. A `-` at the front is
+a miss too, so `-581` is the frames `-5` and `81`. A number with a `+` or a 0 in it, such as `10`,
+`07` or `+7`, is one roll. Any other word, such as `X0` or `X10`, is unreadable. `change ROLL PINS`
+and `insert ROLL PINS` take just one roll.
 
 A word that could be read in two ways is refused, with a reason that says what to write:
 

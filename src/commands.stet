@@ -121,11 +121,7 @@ fn parse_marks(words: [[u8]], usage: Unreadable) -> List<Mark> fails Unreadable 
 fn is_closed_up(word: [u8]) -> Bool {
   claim result == grammar.is_several_rolls(word)
 
-  if word.size < 2 { return false }
-
-  // `-5` is how the sheet shows a gutter ball and a five, and that has to read back as two rolls.
-  is_negative_number = word.size > 2 and word[0] == '-' and word[1..].all(byte => byte.is_digit())
-  not is_negative_number and word.all(byte => byte is 'X' | 'x' | '/' | '-' | '1'..='9')
+  word.size >= 2 and word.all(byte => byte is 'X' | 'x' | '/' | '-' | '1'..='9')
 }
 
 fn parse_mark(word: [u8]) -> Mark? {

@@ -38,16 +38,18 @@ test "one word may hold several rolls, and needn't follow the frames" {
     == [:change(11, [:strike, :pins(7), :spare]), :insert(12, [:pins(8), :pins(1)])]
 }
 
-test "a number with a sign or a 0 is one roll, and no other word may have a 0 or a plus" {
-  (word, pins) = each(("10", 10), ("70", 70), ("07", 7), ("+11", 11), ("-11", -11), ("-05", -5))
+test "a number with a plus or a 0 is one roll, and no other word may have a 0 or a plus" {
+  (word, pins) = each(("10", 10), ("70", 70), ("07", 7), ("+11", 11), ("-05", -5))
   expect parse("roll {word}").by_roll == [:roll(:pins(pins))]
   expect parse("roll {each("X0", "X10", "10X", "0-", "--0", "+7/", "7+1", "7/q")}") fails :bad_roll
 }
 
-test "-1 to -9 are a gutter ball and a second roll" {
+test "a dash before digits is a gutter ball, however many there are" {
   pins = each(1..10)
+  count = each(1, 2, 3, 20)
   command = each("roll", "change frame 1", "insert frame 1")
-  expect parse("{command} -{pins}") == parse("{command} 0 {pins}")
+  expect parse("{command} -{"{pins}".repeat(count)}")
+    == parse("{command} 0{" {pins}".repeat(count)}")
 }
 
 test "a dash between two digits is unclear, unless the word goes on" {
@@ -79,7 +81,7 @@ test "a line with a mistake anywhere in it is unreadable" {
   expect parse(each("bowl 3", "7", "roll 3; undo")) fails :unknown_command
   expect parse([0xff, ' ', '1']) fails :unknown_command
   expect parse(each("roll", "roll 3 Y", "roll 1.5")) fails :bad_roll
-  expect parse("roll {each("+", "-", "0")}99999999999999999999") fails :bad_roll
+  expect parse("roll {each("+", "0")}99999999999999999999") fails :bad_roll
   expect parse(each("change 1", "change 1 2 3")) fails :bad_change
   expect parse(each("insert 1", "insert 1 2 3")) fails :bad_insert
   expect parse(each("remove", "remove 1 2")) fails :bad_remove

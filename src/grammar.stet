@@ -118,12 +118,9 @@ pub spec fn word_marks(word: [u8]) -> [Mark] {
   if is_several_rolls(word) { word.map(character => mark([character])) } else { [mark(word)] }
 }
 
-// Each character is a roll, unless the word is a number with a sign or a 0 in it, of whatever size.
-// But `-1` to `-9` are frames on the sheet, so they're two rolls.
+// Each character is a roll, even if the word looks like a number, as `81` and `-581` do.
 pub spec fn is_several_rolls(word: [u8]) -> Bool {
-  word.size >= 2
-    and (every character in word { character != '0' and is_pins([character]) })
-    and (word.size == 2 or not (word[0] == '-' and parsed_int(word) is not none))
+  word.size >= 2 and every character in word { character != '0' and is_pins([character]) }
 }
 
 // Whether a word is one roll.

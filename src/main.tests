@@ -144,7 +144,7 @@ test "the help lists the commands, and there are no other arguments" with scenar
       "remove frame N",
       "X or x is a strike",
       "one word may hold several rolls",
-      "-1 to -9",
+      "-581 is four",
       "A word like 7-2 is refused",
       "can't be mixed",
       "Changed frames",
@@ -198,7 +198,6 @@ test "a word of up to three rolls is answered as they are with spaces, unless it
     for second in characters {
       for third in characters.map(character => copy character) + [""] {
         word = "{first}{second}{third}"
-        if word.to_int() is some(number) and number < -9 { continue }  // It's one number.
         spaced = outcome(rolls, "{command} {first} {second} {third}")
         is_unclear = second == "-" and first.to_int() is not none and third.to_int() is not none
         expect outcome(rolls, "{command} {word}")

@@ -225,7 +225,7 @@ fn typed_mark(mark: Mark) -> Text {
 fn typed_unsplit(mark: Mark) -> Text {
   match mark {
     :pins(count) if count > 10 => "+{count}"
-    :pins(count) if -10 < count < 0 => "-0{-count}"
+    :pins(count) if count < 0 => "{count}".replace("-", "-0")
     else => typed_mark(mark)
   }
 }

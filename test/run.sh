@@ -118,6 +118,7 @@ expect_long_word_refused() {
 
 expect_long_word_refused 'roll ' 7/ '' 'roll 22 would be a fourth roll'
 expect_long_word_refused 'roll ' 11 '' 'roll 21 would be a third roll'
+expect_long_word_refused 'roll -' 11 '' 'roll 21 would be a third roll'
 expect_long_word_refused 'roll -' 11 - 'roll 21 would be a third roll'
 expect_long_word_refused 'insert frame 1 ' XX '' 'frame 1 would have too many rolls'
 expect_long_word_refused 'roll ' 11 0 'expected: roll PINS...'
