@@ -953,3 +953,87 @@ test "marks that begin with a miss may be a whole game" with scenarios {
       """,
   )
 }
+
+test "only the words 0 and 10 may have a 0 in them" with scenarios {
+  expect_session(
+    input: """
+      roll 05 36
+      roll 00
+      roll -0
+      roll +10
+      roll -5 36 0 0 10
+
+      """,
+    stdout: """
+      Frame  Rolls  Pins    Score    Total
+          1  1-2    -5          5        5
+          2  3-4    36          9       14
+          3  5-6    --          0       14
+          4  7      X     pending  pending
+      Next is roll 8 (frame 5, ball 1), with 10 standing.
+
+
+      """,
+    stderr: """
+      bowl: line 1 refused: only the words 0 and 10 may have a 0 in them: write a miss as -
+      bowl: line 2 refused: only the words 0 and 10 may have a 0 in them: write a miss as -
+      bowl: line 3 refused: only the words 0 and 10 may have a 0 in them: write a miss as -
+      bowl: line 4 refused: only the words 0 and 10 may have a 0 in them: write a miss as -
+
+      """,
+  )
+}
+
+test "a 0 for a miss is refused wherever a word may hold several rolls, and only there"
+    with scenarios {
+  expect_session(
+    input: """
+      roll 72
+      change frame 1 05
+      insert frame 2 00
+      roll 05; remove 3
+      change 01 07; insert 3 00
+
+      """,
+    stdout: """
+      Frame  Rolls  Pins  Score  Total
+          1  1-2    72        9      9
+      Next is roll 3 (frame 2, ball 1), with 10 standing.
+
+      Frame  Rolls  Pins    Score    Total
+          1  1-2    72          9        9
+          2  3      -     pending  pending
+      Changed frames: 2.
+      Next is roll 4 (frame 2, ball 2), with 10 standing.
+
+
+      """,
+    stderr: """
+      bowl: line 2 refused: only the words 0 and 10 may have a 0 in them: write a miss as -
+      bowl: line 3 refused: only the words 0 and 10 may have a 0 in them: write a miss as -
+      bowl: line 4 refused: only the words 0 and 10 may have a 0 in them: write a miss as -
+
+      """,
+  )
+}
+
+test "an earlier unreadable word gives the reason" with scenarios {
+  expect_session(
+    input: """
+      roll 72
+      roll 7/q 05
+
+      """,
+    stdout: """
+      Frame  Rolls  Pins  Score  Total
+          1  1-2    72        9      9
+      Next is roll 3 (frame 2, ball 1), with 10 standing.
+
+
+      """,
+    stderr: """
+      bowl: line 2 refused: expected: roll PINS...
+
+      """,
+  )
+}
