@@ -105,3 +105,10 @@ pub proof fn closed_up_marks_are_read_as_written(word: [u8]) {
   claim grammar.is_readable(word) == (word is not ['1'..='9', '-', '1'..='9'])
   claim grammar.word_marks(word) == word.map(character => grammar.mark([character]))
 }
+
+// No roll that was written is lost, and none is made up.
+pub proof fn a_word_has_a_roll_for_each_character(word: [u8]) {
+  require grammar.is_readable(word)
+  require word != "10", not (word.starts_with("+") and grammar.is_number(word))
+  claim grammar.word_marks(word).size == word.size
+}

@@ -215,16 +215,17 @@ fn expect_frame_or_refusal(written: Str, balls: [Int]) {
   }
 }
 
-test "whatever is put between a frame's two balls, it never becomes a roll" {
+test "a frame that's written as two numbers is those two balls, whatever is between them" {
   separators = List
     .filled_by(128, code => Char(u8(code)))
     .filter(character => character is not '0'..='9' | 'X' | 'x' | '/')  // These can only be rolls.
     .map(character => "{character}")
 
-  for first in 1..=9 {
-    for second in 1..=10 - first {
+  for first in 0..=9 {
+    for second in 0..=10 - first {
       for between in separators + [""] {
-        expect_frame_or_refusal("{first}{between}{second}", [first, second])
+        written = "{first}{between}{second}"
+        expect_frame_or_refusal(written, if written == "10" { [10] } else { [first, second] })
       }
     }
   }
