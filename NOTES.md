@@ -19,6 +19,8 @@ None.
 9. The changed frames listed are exactly those whose pins changed.
 10. A word that's read as several rolls does just what those rolls do when typed with spaces, and is
     refused for the same reason.
+11. In the pins of `roll`, `change frame N` and `insert frame N`, a word that's accepted, other than
+    `10` or a number with a `+`, enters exactly one roll for each of its characters.
 
 ## Other rules that a user would notice
 - The sheet lists only the frames that have begun. A half-bowled frame is pending.
@@ -31,7 +33,7 @@ None.
   been. That may be a later roll than the one that was edited.
 - A misplaced mark is an impossible roll. One that comes after the game's end is refused as an extra
   roll, like a number there.
-- A mark is judged in the game that the whole line leaves, so `roll 7 /; change 1 6` gives `6 /`,
+- A mark is judged in the game that the whole line leaves, so `roll 7 /; change 1 6` gives `6/`,
   and a mark that the same line takes out again isn't judged at all.
 - A mark can't stand for a roll's or a frame's number. Those numbers, and the pins of `change ROLL`
   and `insert ROLL`, are never split into rolls, so there `11` is eleven and `-1` is minus one.
@@ -42,8 +44,10 @@ None.
 - If a line has several faults, its reason is the first command that can't be read, or else that it
   mixes frame commands with the others, or else the first edit that names a missing roll or frame,
   or else the first impossible roll or wrong frame. Within a frame, it's the first wrong ball.
-- Commands are in lower case. A number is decimal, may have a sign or leading zeros, and is
-  unreadable if it doesn't fit in 64 bits. A word of several rolls may be any length.
+- Commands are in lower case. A number is decimal, and is unreadable if it doesn't fit in 64 bits.
+  Outside `PINS...`, it may have either sign or leading zeros. A word of several rolls may be any
+  length.
+- In `PINS...`, a word with a stray 0 is refused for that, even if it's no marks at all, like `q0`.
 - A last line with no line ending is read like any other, even if it was cut short.
 - If standard error can't be written, the reasons are lost, but the game goes on and a refused line
   still makes the exit code 1.

@@ -27,14 +27,20 @@ fresh rack whenever all ten are down. Once a mark is accepted it's just its pins
 In `PINS...`, one word may hold several rolls, with a character for each: `X`, `x`, `/`, `-` or a
 digit from 1 to 9. Words needn't follow the frames, so `roll X 7/ 81`, `roll X7/81` and
 `roll X 7 / 8 1` are the same five rolls, and `11` is two rolls of one pin. A `-` at the front is
-a miss too, so `-581` is the frames `-5` and `81`. A number with a `+` or a 0 in it, such as `10`,
-`07` or `+7`, is one roll. Any other word, such as `X0` or `X10`, is unreadable. `change ROLL PINS`
-and `insert ROLL PINS` take just one roll.
+a miss too, so `-581` is the frames `-5` and `81`. The words `0` and `10` are one roll each, and
+so is a number with a `+`, such as `+7`. Any other word, such as `7/q`, is unreadable.
+`change ROLL PINS` and `insert ROLL PINS` take just one roll, so there `07` is seven.
 
-A word that could be read in two ways is refused, with a reason that says what to write:
+Two kinds of word in `PINS...` are refused, since they could be read in two ways:
 
+- Any word with a 0 in it but `0` and `10`, such as `05`, `90`, `X10` or `+10`. Write a miss as `-`.
 - A `-` between two digits from 1 to 9, as in `7-2`, if that's the whole word. Write `72`, or `7- 2`
   if the `-` is a miss. In every other word of marks, such as `7-2/`, `9-81` or `X-2`, it's a miss.
+
+If a line has several unreadable words, the first from the left gives the reason.
+
+Two limits remain. `10` is always ten pins, so a 1 and a miss is written `1-`. And `X-` is a strike
+and then a miss, never a strike with a blank box.
 
 ROLL counts from 1 through the whole game, as in the sheet's Rolls column. Commands that are joined
 by `;` are one correction: they're made in order, and only the end result has to be a possible game.

@@ -11,6 +11,7 @@ pub table Unreadable | message: Str {
   bad_change_frame   | "expected: change frame N PINS..."
   bad_insert_frame   | "expected: insert frame N PINS..."
   bad_remove_frame   | "expected: remove frame N"
+  stray_zero         | "only the words 0 and 10 may have a 0 in them: write a miss as -"
   unclear_dash       | "a word like 7-2 is unclear: write 72, or 7- 2 if the - is a miss"
   mixed              | "commands by frame and by roll can't be mixed in one line"
 }
@@ -102,6 +103,8 @@ fn parse_marks(words: [[u8]], usage: Unreadable) -> List<Mark> fails Unreadable 
 
     invariant grammar.are_rolls(words[..index]) and marks == earlier
 
+    // Nothing tells whether `05` is one roll or two, or whether the dash in `7-2` is a miss.
+    if word.has('0') and word != "0" and word != "10" { fail :stray_zero }
     if word is ['1'..='9', '-', '1'..='9'] { fail :unclear_dash }
     if is_closed_up(word) {
       for at in 0..word.size {

@@ -13,10 +13,12 @@ test "semicolons join commands, and spacing doesn't matter" {
   expect parse(each("", "  ", ";")) == Edits {}
 }
 
-test "a number may have a sign or leading zeros" {
-  expect parse("roll +5 007 -0 -01").by_roll
-    == [:roll(:pins(5)), :roll(:pins(7)), :roll(:pins(0)), :roll(:pins(-1))]
-  expect parse(each("roll ++", "roll +", "roll +-1", "roll 1e1", "roll 0x1")) fails :bad_roll
+test "outside the PINS... of a command, a number may have a sign or leading zeros" {
+  (word, number) = each(("+5", 5), ("007", 7), ("-0", 0), ("-01", -1), ("+10", 10), ("70", 70))
+  expect parse("change {word} {word}; insert {word} {word}; remove {word}").by_roll
+    == [:change(number, :pins(number)), :insert(number, :pins(number)), :remove(number)]
+  expect parse("change frame {word} X; insert frame {word} X; remove frame {word}").by_frame
+    == [:change(number, [:strike]), :insert(number, [:strike]), :remove(number)]
 }
 
 test "a mark may replace pins, but not a roll's number" {
@@ -38,10 +40,18 @@ test "one word may hold several rolls, and needn't follow the frames" {
     == [:change(11, [:strike, :pins(7), :spare]), :insert(12, [:pins(8), :pins(1)])]
 }
 
-test "a number with a plus or a 0 is one roll, and no other word may have a 0 or a plus" {
-  (word, pins) = each(("10", 10), ("70", 70), ("07", 7), ("+11", 11), ("-05", -5))
+test "0, 10 and a number with a plus are one roll each, and no other word may have a plus" {
+  (word, pins) = each(("0", 0), ("10", 10), ("+5", 5), ("+11", 11))
   expect parse("roll {word}").by_roll == [:roll(:pins(pins))]
-  expect parse("roll {each("X0", "X10", "10X", "0-", "--0", "+7/", "7+1", "7/q")}") fails :bad_roll
+  expect parse("roll {each("++", "+", "+-1", "+7/", "7+1", "1e1", "7/q")}") fails :bad_roll
+}
+
+test "any other word with a 0 in it is refused for that, whatever else it has" {
+  numbers = ["05", "00", "90", "70", "007", "010", "100", "-0", "-05", "-10", "+0", "+10"]
+  others = ["0/", "X0", "X10", "10X", "0-", "--0", "7-0", "0-2", "0x1", "q0"]
+  command = each("roll", "change frame 1", "insert frame 1")
+  for word in numbers { expect parse("{command} {word}") fails :stray_zero }
+  for word in others { expect parse("{command} X {word} X") fails :stray_zero }
 }
 
 test "a dash before digits is a gutter ball, however many there are" {
@@ -77,18 +87,35 @@ test "the first unreadable command gives the reason" {
   expect parse("ROLL 1; remove") fails :unknown_command
 }
 
+test "the first unreadable word gives the reason, even if a later command takes it out" {
+  expect parse(each("roll 05 7-2 q", "roll 05; remove 1", "roll 05; undo")) fails :stray_zero
+  expect parse(
+    each("roll 7-2 05", "roll 7-2; roll 05", "roll 7-2; remove frame 1")
+  ) fails :unclear_dash
+
+  word = each("05", "7-2")
+  expect parse("roll 7/q {word}") fails :bad_roll
+  expect parse("change frame q {word}") fails :bad_change_frame
+  expect parse("insert frame 1 q {word}") fails :bad_insert_frame
+  expect parse("remove frame 1 {word}") fails :bad_remove_frame
+  expect parse("undo frame 1 {word}") fails :unknown_command
+}
+
 test "a line with a mistake anywhere in it is unreadable" {
   expect parse(each("bowl 3", "7", "roll 3; undo")) fails :unknown_command
   expect parse([0xff, ' ', '1']) fails :unknown_command
   expect parse(each("roll", "roll 3 Y", "roll 1.5")) fails :bad_roll
-  expect parse("roll {each("+", "0")}99999999999999999999") fails :bad_roll
+  expect parse("roll +99999999999999999999") fails :bad_roll
+  expect parse("roll 099999999999999999999") fails :stray_zero
   expect parse(each("change 1", "change 1 2 3")) fails :bad_change
   expect parse(each("insert 1", "insert 1 2 3")) fails :bad_insert
   expect parse(each("remove", "remove 1 2")) fails :bad_remove
 }
 
-test "any edits can be typed" (steps: List<MarkedEdit>) {
-  expect parse(model.typed(steps)) == Edits { by_roll: steps }
+test "any edits can be typed, but for a new roll that needs a stray 0" (steps: List<MarkedEdit>) {
+  readable = steps.filter(step => not (step is :roll(mark) and model.needs_stray_zero(mark)))
+  expect parse(model.typed(readable)) == Edits { by_roll: readable }
+  if readable != steps { expect parse(model.typed(steps)) fails :stray_zero }
 }
 
 test "each frame command is read as its edit" {
@@ -97,7 +124,7 @@ test "each frame command is read as its edit" {
 }
 
 test "a frame command needs a frame's number, and pins unless it's a remove" {
-  operands = each("", "1", "X 1", "- 1", "1 X0", "1 7 Y")
+  operands = each("", "1", "X 1", "- 1", "1 X+", "1 7 Y")
   expect parse("change frame {operands}") fails :bad_change_frame
   expect parse("insert frame {operands}") fails :bad_insert_frame
   expect parse("remove frame {each("", "X", "1 2", "1 Y")}") fails :bad_remove_frame

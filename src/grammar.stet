@@ -84,14 +84,22 @@ pub spec fn are_rolls(words: [List<u8>]) -> Bool {
 }
 
 pub spec fn is_readable(word: [u8]) -> Bool {
-  (is_pins(word) or is_several_rolls(word)) and not has_unclear_dash(word)
+  (is_pins(word) or is_several_rolls(word))
+    and not has_stray_zero(word)
+    and not has_unclear_dash(word)
 }
 
 // The first unreadable word gives the reason, which is the command's `usage` unless it has its own.
 pub spec fn first_problem(words: [List<u8>], usage: Unreadable) -> Unreadable {
   word = words.first() else return usage
   if is_readable(word) { return first_problem(words[1..], usage) }
+  if has_stray_zero(word) { return :stray_zero }
   if has_unclear_dash(word) { :unclear_dash } else { usage }
+}
+
+// In a word like `05`, the 0 could be a miss, or could be part of a number.
+pub spec fn has_stray_zero(word: [u8]) -> Bool {
+  not (word == "0" or word == "10") and any character in word { character == '0' }
 }
 
 // In a word like `7-2`, the dash could be a miss, or could just come between two balls.

@@ -29,8 +29,8 @@ import ./sheet
 //
 // In PINS..., one word may hold several rolls, with a character for each: X, x, /, - or a digit
 // from 1 to 9. So roll X 7/ 81 enters five rolls, as does roll X7/81, and 11 is two rolls of one
-// pin. A - at the front is a miss too, so -581 is four rolls. A number with a + or a 0 in it, such
-// as 10, 07 or +7, is one roll.
+// pin. A - at the front is a miss too, so -581 is four rolls. The words 0 and 10 are one roll each,
+// and so is a number like +7. No other word may have a 0 in it: write a miss as -, as in -5 or 1-.
 // A word like 7-2 is refused: write 72, or 7- 2 if the - is a miss.
 // change ROLL PINS and insert ROLL PINS take just one roll.
 //

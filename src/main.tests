@@ -51,6 +51,7 @@ table Typo        | line: Str                 | reason: Str {
   in_change_frame | "roll 0; change frame 1"  | "expected: change frame N PINS..."
   in_insert_frame | "roll 0; insert frame X"  | "expected: insert frame N PINS..."
   in_remove_frame | "roll 0; remove frame"    | "expected: remove frame N"
+  stray_zero      | "roll 0; roll 1 05"       | "only the words 0 and 10 may have a 0 in them: write a miss as -"
   unclear_dash    | "roll 0; roll 1 5-3"      | "a word like 7-2 is unclear: write 72, or 7- 2 if the - is a miss"
   mixed           | "roll 0; remove frame 99" | "commands by frame and by roll can't be mixed in one line"
 }
@@ -81,6 +82,11 @@ fn Session.refuse(edit self, reason: Str) {
 
 fn Session.type_edits(edit self, steps: [MarkedEdit]) {
   @type_line(model.typed(steps))
+  if steps.any(step => step is :roll(mark) and model.needs_stray_zero(mark)) {
+    @refuse(Typo.stray_zero.reason)
+    return
+  }
+
   earlier = @rolls
   @rolls = model.corrected_in_marks(@rolls, steps) catch refusal {
     @refuse(model.wording_of(refusal))
@@ -95,6 +101,13 @@ fn Session.type_edits(edit self, steps: [MarkedEdit]) {
 
 fn Session.type_frame_edits(edit self, steps: [FrameEdit]) {
   @type_line(model.typed_by_frame(steps))
+  if steps.any(
+    step => step is :change(_, marks) | :insert(_, marks) and marks.any(model.needs_stray_zero)
+  ) {
+    @refuse(Typo.stray_zero.reason)
+    return
+  }
+
   earlier = @rolls
   @rolls = model.corrected_by_frame(@rolls, steps) catch refusal {
     @refuse(model.frame_wording_of(refusal))
@@ -145,6 +158,7 @@ test "the help lists the commands, and there are no other arguments" with scenar
       "X or x is a strike",
       "one word may hold several rolls",
       "-581 is four",
+      "No other word may have a 0 in it",
       "A word like 7-2 is refused",
       "can't be mixed",
       "Changed frames",
@@ -590,7 +604,7 @@ test "closed-up marks are shown as they're typed" with scenarios {
   )
 }
 
-test "words needn't follow the frames, and a number with a sign or a 0 is one roll" with scenarios {
+test "words needn't follow the frames, but 07 is unreadable" with scenarios {
   expect_session(
     input: """
       roll X7/81
@@ -612,15 +626,10 @@ test "words needn't follow the frames, and a number with a sign or a 0 is one ro
           4  6-7    11        2     49
       Next is roll 8 (frame 5, ball 1), with 10 standing.
 
-      Frame  Rolls  Pins  Score  Total
-          1  1      X        20     20
-          2  2-3    7/       18     38
-          3  4-5    81        9     47
-          4  6-7    11        2     49
-          5  8      X        19     68
-          6  9-10   72        9     77
-      Next is roll 11 (frame 7, ball 1), with 10 standing.
 
+      """,
+    stderr: """
+      bowl: line 3 refused: only the words 0 and 10 may have a 0 in them: write a miss as -
 
       """,
   )
@@ -772,10 +781,10 @@ test "any other word is unreadable" with scenarios {
 
       """,
     stderr: """
-      bowl: line 1 refused: expected: roll PINS...
-      bowl: line 2 refused: expected: roll PINS...
+      bowl: line 1 refused: only the words 0 and 10 may have a 0 in them: write a miss as -
+      bowl: line 2 refused: only the words 0 and 10 may have a 0 in them: write a miss as -
       bowl: line 3 refused: expected: roll PINS...
-      bowl: line 4 refused: roll 1 (frame 1, ball 1) would knock down 70 pins with only 10 standing
+      bowl: line 4 refused: only the words 0 and 10 may have a 0 in them: write a miss as -
 
       """,
   )

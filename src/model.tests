@@ -221,7 +221,13 @@ fn typed_mark(mark: Mark) -> Text {
   }
 }
 
-// Where a word may hold several rolls, it takes a sign or a 0 to keep 11 or -1 in one piece.
+// Whether a mark can't be typed where a word may hold several rolls. No possible roll is like that.
+pub fn needs_stray_zero(mark: Mark) -> Bool {
+  word = typed_unsplit(mark)
+  word.has('0') and not ["0", "10"].has(word)
+}
+
+// Where a word may hold several rolls, it takes a + or a 0 to keep 11 or -1 from being split.
 fn typed_unsplit(mark: Mark) -> Text {
   match mark {
     :pins(count) if count > 10 => "+{count}"

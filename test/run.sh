@@ -121,7 +121,7 @@ expect_long_word_refused 'roll ' 11 '' 'roll 21 would be a third roll'
 expect_long_word_refused 'roll -' 11 '' 'roll 21 would be a third roll'
 expect_long_word_refused 'roll -' 11 - 'roll 21 would be a third roll'
 expect_long_word_refused 'insert frame 1 ' XX '' 'frame 1 would have too many rolls'
-expect_long_word_refused 'roll ' 11 0 'expected: roll PINS...'
+expect_long_word_refused 'roll ' 11 0 'only the words 0 and 10 may have a 0 in them'
 expect_long_word_refused 'roll ' XX q 'expected: roll PINS...'
 
 # One correction that inserts half a million frames, and changes and removes all but one of them,
