@@ -1,4 +1,5 @@
 // What closing up the marks must never do to a scorekeeper, whatever the grammar says of a word.
+import ./commands { Unreadable }
 import ./grammar
 
 // Whether word number `at`, from 0, is among the `PINS...` of a command.
@@ -74,10 +75,30 @@ proof fn spaced_words_are_the_same(front: [List<u8>], word: [u8], back: [List<u8
   claim grammar.are_rolls(front + [word] + back)
     == grammar.are_rolls(front + characters(word) + back)
   claim grammar.marks(front + [word] + back) == grammar.marks(front + characters(word) + back)
+  claim every usage: Unreadable {
+    grammar.first_problem(front + [word] + back, usage)
+      == grammar.first_problem(front + characters(word) + back, usage)
+  }
 
+  readable_words_give_no_reason(front, [word], back)
+  readable_words_give_no_reason(front, characters(word), back)
   each_character_is_a_mark(word)
   marks_join(front, [word])
   marks_join(front, characters(word))
+}
+
+proof fn readable_words_give_no_reason(front: [List<u8>], middle: [List<u8>], back: [List<u8>]) {
+  require grammar.are_rolls(middle)
+  claim every usage: Unreadable {
+    grammar.first_problem(front + middle + back, usage)
+      == grammar.first_problem(front + back, usage)
+  }
+
+  if front.size > 0 {
+    readable_words_give_no_reason(front[1..], middle, back)
+  } else if middle.size > 0 {
+    readable_words_give_no_reason(front, middle[1..], back)
+  }
 }
 
 proof fn each_character_is_a_mark(word: [u8]) {
