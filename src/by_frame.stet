@@ -219,6 +219,7 @@ proof fn one_more_frame(rolls: [Int], frames: [List<Mark>], marks: List<Mark>, i
     rulebook.frame_rolls(longer, frame) == rulebook.frame_rolls(rolls, frame)
   }
 
+  // The new frame has just its own rolls.
   prove rulebook.frame_rolls(longer, number) == own
   prove every frame in 1..=10 {
     rulebook.fits_rack(longer, rulebook.frame_start(longer, frame))
