@@ -1,7 +1,9 @@
 # Notes
 
 ## Open questions about the spec
-None.
+- **Should a dash between two balls be refused when one of them is a miss?** The ticket refuses only
+  a word like `7-2`, and says that `-` is a miss in every other word of marks. So `7--`, meant as a 7,
+  a dash and a miss, is three rolls with no warning, and so is `--5`. They're read as the ticket says.
 
 ## What must always hold
 1. The game on record is one that could really be bowled, and no such game is refused.

@@ -143,15 +143,19 @@ commands as src/grammar.stet states them:
 
 - A line is accepted exactly when it can be read, it doesn't mix frame commands with the others, and
   the library accepts its edits. It then makes just the edits that were typed, in order.
-- Putting spaces between the rolls of a word doesn't change how the line is read. A number from 0 to
-  10, such as `10` or `07`, is never split into several rolls.
+- In `PINS...`, a word that's read has exactly one roll for each character, unless it's `10` or a
+  number with a `+`. A number from 0 to 10 is never split into several rolls.
+- A word of marks there is read as just those marks, however long it is, unless it's like `7-2`,
+  which is always refused. Putting spaces between the rolls of a word that's read doesn't change how
+  the line is read.
 - Each accepted line that has a command gets a sheet of the game as it now stands. The changed
   frames come with it exactly when the line has a change, insert or remove.
 - The sheet has a row for each frame that has begun, with the right frame number, roll numbers,
   marks, score and total. The last two say "pending" exactly while the frame is waiting for a roll.
 - Typing a frame's entry from the Pins column gives just that frame's marks.
 - A refused line changes nothing, and its reason is true. The reason is the first command that can't
-  be read, or else that the line mixes the two kinds of command, or else the library's reason.
+  be read, and within its `PINS...` the first such word, or else that the line mixes the two kinds
+  of command, or else the library's reason.
 - No line makes `respond` panic.
 
 These proofs cover the rows and reasons that the program works out. That the printed text shows them
