@@ -39,8 +39,9 @@ Two kinds of word in `PINS...` are refused, since they could be read in two ways
 
 If a line has several unreadable words, the first from the left gives the reason.
 
-Two limits remain. `10` is always ten pins, so a 1 and a miss is written `1-`. And `X-` is a strike
-and then a miss, never a strike with a blank box.
+Three limits remain. `10` is always ten pins, so a 1 and a miss is written `1-`. `X-` is a strike
+and then a miss, never a strike with a blank box. And `7--` and `--5` are three rolls each, since
+nothing tells a separating dash from a miss.
 
 ROLL counts from 1 through the whole game, as in the sheet's Rolls column. Commands that are joined
 by `;` are one correction: they're made in order, and only the end result has to be a possible game.
