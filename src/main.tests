@@ -5,6 +5,14 @@ import ./model { Ball, FrameStep, MarkedStep, Played }
 
 fn with_tool(scene: fn()) { scenarios.run(main, autostart: false, scene) }
 
+// Expects the command to print just this, and to exit with 1 if it refuses any line.
+fn expect_session(input: Str, stdout: Str, stderr: Str = "") {
+  exit_code: u8 = if stderr.is_empty() { 0 } else { 1 }
+  with_tool(() => {
+    expect run_command("", input: input) == CommandResult { exit_code, stdout, stderr }
+  })
+}
+
 // What the command prints after lines that leave the game with each of these lists of rolls.
 fn sheets(games: [List<Int>]) -> Text { games.map(rolls => "{model.sheet_for(rolls)}\n").join("") }
 
@@ -13,32 +21,27 @@ fn corrected_sheet(earlier: [Int], rolls: [Int]) -> Text {
 }
 
 test "the sheet is printed after each line that has a command" with scenarios {
-  with_tool(() => {
-    expect run_command("", input: "roll 10 8 1\r\n\nchange 1 7; insert 2 3\nremove 4")
-      == CommandResult {
-        stdout: sheets([[10, 8, 1]])
-          + corrected_sheet([10, 8, 1], [7, 3, 8, 1])
-          + corrected_sheet([7, 3, 8, 1], [7, 3, 8]),
-      }
-
-    expect run_command("", input: "") == CommandResult {}
-  })
+  expect_session(
+    input: "roll 10 8 1\r\n\nchange 1 7; insert 2 3\nremove 4",
+    stdout: sheets([[10, 8, 1]])
+      + corrected_sheet([10, 8, 1], [7, 3, 8, 1])
+      + corrected_sheet([7, 3, 8, 1], [7, 3, 8]),
+  )
 }
 
-test "a refused line gives its reason and changes nothing, and the game goes on" with scenarios {
-  with_tool(() => {
-    expect run_command("", input: "roll 6\n\nroll 4 7 4\nroll 1; undo\nremove 2\nroll 3\n")
-      == CommandResult {
-        exit_code: 1,
-        stdout: sheets([[6], [6, 3]]),
-        stderr: """
-          bowl: line 3 refused: roll 4 (frame 2, ball 2) would knock down 4 pins with only 3 standing
-          bowl: line 4 refused: expected roll, change, insert or remove
-          bowl: line 5 refused: there's no roll 2 in a game of 1 roll
+test "with no input, nothing is printed" with scenarios { expect_session(input: "", stdout: "") }
 
-          """,
-      }
-  })
+test "a refused line gives its reason and changes nothing, and the game goes on" with scenarios {
+  expect_session(
+    input: "roll 6\n\nroll 4 7 4\nroll 1; undo\nremove 2\nroll 3\n",
+    stdout: sheets([[6], [6, 3]]),
+    stderr: """
+      bowl: line 3 refused: roll 4 (frame 2, ball 2) would knock down 4 pins with only 3 standing
+      bowl: line 4 refused: expected roll, change, insert or remove
+      bowl: line 5 refused: there's no roll 2 in a game of 1 roll
+
+      """,
+  )
 }
 
 // Each of these begins with a command that's fine, and that mustn't be made.
@@ -67,7 +70,8 @@ data Session {
   input: Text = "",
   lines: Int = 0,
   rolls: List<Int> = [],
-  wanted: CommandResult = CommandResult {},
+  stdout: Text = "",
+  stderr: Text = "",
 }
 
 fn Session.type_line(edit self, line: Str) {
@@ -75,10 +79,7 @@ fn Session.type_line(edit self, line: Str) {
   @lines += 1
 }
 
-fn Session.refuse(edit self, reason: Str) {
-  @wanted.stderr.add("bowl: line {@lines} refused: {reason}\n")
-  @wanted.exit_code = 1
-}
+fn Session.refuse(edit self, reason: Str) { @stderr.add("bowl: line {@lines} refused: {reason}\n") }
 
 fn Session.type_edits(edit self, steps: [MarkedEdit]) {
   @type_line(model.typed(steps))
@@ -94,9 +95,7 @@ fn Session.type_edits(edit self, steps: [MarkedEdit]) {
   }
 
   is_correction = steps.any(step => step is :change(_, _) | :insert(_, _) | :remove(_))
-  @wanted.stdout.add(
-    if is_correction { corrected_sheet(earlier, @rolls) } else { sheets([@rolls]) }
-  )
+  @stdout.add(if is_correction { corrected_sheet(earlier, @rolls) } else { sheets([@rolls]) })
 }
 
 fn Session.type_frame_edits(edit self, steps: [FrameEdit]) {
@@ -114,7 +113,7 @@ fn Session.type_frame_edits(edit self, steps: [FrameEdit]) {
     return
   }
 
-  @wanted.stdout.add(corrected_sheet(earlier, @rolls))
+  @stdout.add(corrected_sheet(earlier, @rolls))
 }
 
 test "a drawn session gets the model's sheets, reasons and exit code" (
@@ -142,9 +141,7 @@ test "a drawn session gets the model's sheets, reasons and exit code" (
     }
   }
 
-  with_tool(() => {
-    expect run_command("", input: session.input) == session.wanted
-  })
+  expect_session(session.input, session.stdout, session.stderr)
 }
 
 test "the help lists the commands, and there are no other arguments" with scenarios {
@@ -160,6 +157,7 @@ test "the help lists the commands, and there are no other arguments" with scenar
       "-581 is four",
       "No other word may have a 0 in it",
       "A word like 7-2 is refused",
+      "remove 1; remove 1 takes out the first two",
       "can't be mixed",
       "Changed frames",
     ] {
@@ -170,13 +168,11 @@ test "the help lists the commands, and there are no other arguments" with scenar
   })
 }
 
-test "the help shows truly how joined commands number the rolls" with scenarios {
-  with_tool(() => {
-    example = "remove 1; remove 1"
-    expect run_command("--help").stdout.contains("{example} takes out the first two")
-    expect run_command("", input: "roll 1 2 3 4\n{example}\n")
-      == CommandResult { stdout: sheets([[1, 2, 3, 4]]) + corrected_sheet([1, 2, 3, 4], [3, 4]) }
-  })
+test "joined commands number the rolls as the help's example says" with scenarios {
+  expect_session(
+    input: "roll 1 2 3 4\nremove 1; remove 1\n",
+    stdout: sheets([[1, 2, 3, 4]]) + corrected_sheet([1, 2, 3, 4], [3, 4]),
+  )
 }
 
 fn expect_sheet_to_read_back(rolls: [Int]) {
@@ -270,14 +266,6 @@ test "any line is answered or refused" (line: List<u8>) {
     expect not refused.reason.is_empty() and game.rolls == [10, 3]
     return
   }
-}
-
-// The tests below are the owner's examples of marks and frame commands.
-fn expect_session(input: Str, stdout: Str, stderr: Str = "") {
-  exit_code: u8 = if stderr.is_empty() { 0 } else { 1 }
-  with_tool(() => {
-    expect run_command("", input: input) == CommandResult { exit_code, stdout, stderr }
-  })
 }
 
 test "marks and numbers are both shown as marks" with scenarios {
