@@ -54,6 +54,27 @@ test "a refused line gives its reason and changes nothing, and the game goes on"
   )
 }
 
+test "empty commands are ignored, but their lines are counted" with scenarios {
+  expect_session(
+    input: "\nroll 6;\r\n ; \nROLL 3\nroll 3",
+    stdout: """
+      Frame  Rolls  Pins    Score    Total
+          1  1      6     pending  pending
+      Next is roll 2 (frame 1, ball 2), with 4 standing.
+
+      Frame  Rolls  Pins  Score  Total
+          1  1-2    63        9      9
+      Next is roll 3 (frame 2, ball 1), with 10 standing.
+
+
+      """,
+    stderr: """
+      bowl: line 4 refused: expected roll, change, insert or remove
+
+      """,
+  )
+}
+
 // Each of these begins with a command that's fine, and that mustn't be made.
 pub table Typo    | line: Str                 | reason: Str {
   unknown         | "roll 0; undo"            | "expected roll, change, insert or remove"
@@ -154,7 +175,7 @@ test "a drawn session gets the model's sheets, reasons and exit code" (
   expect_session(session.input, session.stdout, session.stderr)
 }
 
-test "the help lists the commands, and there are no other arguments" with scenarios {
+test "the help gives the commands and their rules" with scenarios {
   with_tool(() => {
     help = run_command("--help").stdout
     for words in [
@@ -173,8 +194,14 @@ test "the help lists the commands, and there are no other arguments" with scenar
     ] {
       expect help.contains(words)
     }
+  })
+}
 
-    expect run_command("game.txt").exit_code == 2
+test "a file's name is refused as an argument, with a pointer to the help" with scenarios {
+  with_tool(() => {
+    answer = run_command("game.txt")
+    expect answer.exit_code == 2 and answer.stdout == ""
+    expect answer.stderr.contains("--help")
   })
 }
 

@@ -196,6 +196,51 @@ test "a ninth of X may become the tenth, and then waits for two more rolls" with
   )
 }
 
+test "an eleventh frame is refused, unless the same line removes one" with scenarios {
+  expect_session(
+    input: """
+      roll 44 44 44 44 44 44 44 44 44 44
+      insert frame 1 72
+      insert frame 1 72; remove frame 11
+
+      """,
+    stdout: """
+      Frame  Rolls  Pins  Score  Total
+          1  1-2    44        8      8
+          2  3-4    44        8     16
+          3  5-6    44        8     24
+          4  7-8    44        8     32
+          5  9-10   44        8     40
+          6  11-12  44        8     48
+          7  13-14  44        8     56
+          8  15-16  44        8     64
+          9  17-18  44        8     72
+         10  19-20  44        8     80
+      The game is over.
+
+      Frame  Rolls  Pins  Score  Total
+          1  1-2    72        9      9
+          2  3-4    44        8     17
+          3  5-6    44        8     25
+          4  7-8    44        8     33
+          5  9-10   44        8     41
+          6  11-12  44        8     49
+          7  13-14  44        8     57
+          8  15-16  44        8     65
+          9  17-18  44        8     73
+         10  19-20  44        8     81
+      Changed frames: 1.
+      The game is over.
+
+
+      """,
+    stderr: """
+      bowl: line 2 refused: frame 11 would be one too many, since a game has ten
+
+      """,
+  )
+}
+
 test "frame commands can't be mixed with the others" with scenarios {
   expect_session(
     input: """

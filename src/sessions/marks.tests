@@ -59,6 +59,37 @@ test "a mark is judged where it lands, and is then just its pins" with scenarios
   )
 }
 
+test "a mark is judged in the game that the whole line leaves" with scenarios {
+  expect_session(
+    input: """
+      roll 7 /; change 1 6
+      insert 3 4
+      roll X; remove 4
+
+      """,
+    stdout: """
+      Frame  Rolls  Pins    Score    Total
+          1  1-2    6/    pending  pending
+      Changed frames: 1.
+      Next is roll 3 (frame 2, ball 1), with 10 standing.
+
+      Frame  Rolls  Pins    Score    Total
+          1  1-2    6/         14       14
+          2  3      4     pending  pending
+      Changed frames: 2.
+      Next is roll 4 (frame 2, ball 2), with 6 standing.
+
+      Frame  Rolls  Pins    Score    Total
+          1  1-2    6/         14       14
+          2  3      4     pending  pending
+      Changed frames: none.
+      Next is roll 4 (frame 2, ball 2), with 6 standing.
+
+
+      """,
+  )
+}
+
 fn expect_sheet_to_read_back(rolls: [Int]) {
   rows = sheet.render(Game.of(rolls)).lines()
   marks = rows[1..rows.size - 1].map(row => row.words().list()[2])

@@ -152,6 +152,25 @@ test "a dash is a miss in any word of marks that isn't like 7-2" with scenarios 
   )
 }
 
+test "7-- and --5 aren't refused, and are three rolls each" with scenarios {
+  expect_session(
+    input: """
+      roll 7-- 8 --5
+
+      """,
+    stdout: """
+      Frame  Rolls  Pins    Score    Total
+          1  1-2    7-          7        7
+          2  3-4    -8          8       15
+          3  5-6    --          0       15
+          4  7      5     pending  pending
+      Next is roll 8 (frame 4, ball 2), with 5 standing.
+
+
+      """,
+  )
+}
+
 // However a frame is written, the game gets just its two balls, or else stays as it was.
 fn expect_frame_or_refusal(written: Str, balls: [Int]) {
   for command in ["roll", "insert frame 2", "insert frame 2 X; change frame 2"] {
