@@ -7,7 +7,7 @@ stet new caller tool empty
 cd caller
 stet add "$library" local/bowling
 
-# This reaches every type, function, case and field that the library offers, and prints each reason.
+# This reaches every type, function, case and field for edits by roll, and prints each reason.
 cat > src/main.stet <<'END'
 import local/bowling { Edit, Frame, Game, Impossible, NoSuchRoll, Refusal, Score, Turn }
 
@@ -114,6 +114,42 @@ cat > expected <<'END'
 7 /
 4
 [1, 2]
+END
+stet run > out
+diff expected out
+
+# Callers can also name the labels of an edit, the methods of a mark or a turn, and in their own
+# claims, what makes a refusal true.
+cat > src/main.stet <<'END'
+import local/bowling { Edit, Game, Mark, MarkedEdit, MarkedRefusal, Refusal }
+
+fn change_first(edit game: Game) fails Refusal {
+  claim if fails refusal { bowling.is_true_refusal(refusal, old game.rolls, [:change(1, 6)]) }
+
+  game.apply(Edit.change(roll: 1, pins: 6))
+}
+
+fn strike_first(edit game: Game) fails MarkedRefusal {
+  claim if fails refusal {
+    bowling.is_true_marked_refusal(refusal, old game.rolls, [:insert(1, :strike)])
+  }
+
+  game.apply_marked([MarkedEdit.insert(roll: 1, pins: :strike)])
+}
+
+fn main() {
+  var game = Game.of([7])
+  change_first(edit game)
+  strike_first(edit game)
+  Console.print("{Mark.spare.can_follow(game.rolls)} {Mark.spare.pins_after(game.rolls)}")
+  if game.next_turn() is some(turn) {
+    Console.print("{turn.place()} {Mark.strike.why_misplaced()}")
+  }
+}
+END
+cat > expected <<'END'
+true 4
+roll 3 (frame 2, ball 2) can't be X, which is only for the first ball at a fresh rack
 END
 stet run > out
 diff expected out
