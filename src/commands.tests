@@ -1,4 +1,4 @@
-import ./model
+import ./typist
 
 test "each command is read as its edit" {
   expect parse("roll 10 7").by_roll == [:roll(:pins(10)), :roll(:pins(7))]
@@ -113,9 +113,9 @@ test "a line with a mistake anywhere in it is unreadable" {
 }
 
 test "any edits can be typed, but for a new roll that needs a stray 0" (steps: List<MarkedEdit>) {
-  readable = steps.filter(step => not (step is :roll(mark) and model.needs_stray_zero(mark)))
-  expect parse(model.typed(readable)) == Edits { by_roll: readable }
-  if readable != steps { expect parse(model.typed(steps)) fails :stray_zero }
+  readable = steps.filter(step => not (step is :roll(mark) and typist.needs_stray_zero(mark)))
+  expect parse(typist.typed(readable)) == Edits { by_roll: readable }
+  if readable != steps { expect parse(typist.typed(steps)) fails :stray_zero }
 }
 
 test "each frame command is read as its edit" {

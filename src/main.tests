@@ -2,7 +2,9 @@
 // on a simulated machine. Each rule about marks, words or corrections has its tests in sessions/.
 import server/scenarios { CommandResult, run_command }
 import ../bowling { FrameEdit, MarkedEdit }
-import ./model { Ball, FrameStep, MarkedStep, Played }
+import ./drawn { Ball, FrameStep, MarkedStep, Played }
+import ./model
+import ./typist
 
 fn with_tool(scene: fn()) { scenarios.run(main, autostart: false, scene) }
 
@@ -113,8 +115,8 @@ fn Session.type_line(edit self, line: Str) {
 fn Session.refuse(edit self, reason: Str) { @stderr.add("bowl: line {@lines} refused: {reason}\n") }
 
 fn Session.type_edits(edit self, steps: [MarkedEdit]) {
-  @type_line(model.typed(steps))
-  if steps.any(step => step is :roll(mark) and model.needs_stray_zero(mark)) {
+  @type_line(typist.typed(steps))
+  if steps.any(step => step is :roll(mark) and typist.needs_stray_zero(mark)) {
     @refuse(Typo.stray_zero.reason)
     return
   }
@@ -130,9 +132,9 @@ fn Session.type_edits(edit self, steps: [MarkedEdit]) {
 }
 
 fn Session.type_frame_edits(edit self, steps: [FrameEdit]) {
-  @type_line(model.typed_by_frame(steps))
+  @type_line(typist.typed_by_frame(steps))
   if steps.any(
-    step => step is :change(_, marks) | :insert(_, marks) and marks.any(model.needs_stray_zero)
+    step => step is :change(_, marks) | :insert(_, marks) and marks.any(typist.needs_stray_zero)
   ) {
     @refuse(Typo.stray_zero.reason)
     return
@@ -154,7 +156,7 @@ test "a drawn session gets the model's sheets, reasons and exit code" (
 ) with scenarios {
   // Bowl most of a game first, since random edits alone would seldom name a roll that's there.
   var session = Session {}
-  rolls = model.whole_game(balls)
+  rolls = drawn.whole_game(balls)
   for pins in rolls[..rolls.size - unbowled] { session.type_edits([:roll(:pins(pins))]) }
 
   for line in lines {
@@ -164,11 +166,11 @@ test "a drawn session gets the model's sheets, reasons and exit code" (
         session.type_line(typo.line)
         session.refuse(typo.reason)
       }
-      :correction(only, none) => session.type_edits([model.as_marked_edit(only)])
+      :correction(only, none) => session.type_edits([drawn.as_marked_edit(only)])
       :correction(first, some(second)) =>
-        session.type_edits([model.as_marked_edit(first), model.as_marked_edit(second)])
+        session.type_edits([drawn.as_marked_edit(first), drawn.as_marked_edit(second)])
       :by_frame(first, rest) =>
-        session.type_frame_edits([model.as_frame_edit(first)] + rest.map(model.as_frame_edit))
+        session.type_frame_edits([drawn.as_frame_edit(first)] + rest.map(drawn.as_frame_edit))
     }
   }
 

@@ -1,8 +1,8 @@
-// Compares the library with a plain model, which calls none of its code. The model keeps a rack of
-// pins, and hands each roll to the frames that are owed it, as a scorer with a pencil would. The
-// tests of the sheet and the command get their expected text from it too.
+// A plain model of the game, which calls none of the library's code. It keeps a rack of pins, and
+// hands each roll to the frames that are owed it, as a scorer with a pencil would. Tests get their
+// expected games, sheets and reasons from it.
 import ../bowling {
-  Fault, FrameEdit, FrameRefusal, Edit, Frame, Game, Mark, MarkedEdit, MarkedRefusal, MisplacedMark,
+  Fault, FrameEdit, FrameRefusal, Edit, Frame, Mark, MarkedEdit, MarkedRefusal, MisplacedMark,
   NoSuchRoll, Refusal, Turn,
 }
 import ./edits
@@ -77,7 +77,7 @@ fn Card.write_mark(edit self, roll: Int, mark: Mark) -> Int fails MarkedRefusal 
   pins
 }
 
-table as_marked_refusal(refusal: Refusal) -> MarkedRefusal {
+pub table as_marked_refusal(refusal: Refusal) -> MarkedRefusal {
   :no_such_roll(reason) => :no_such_roll(reason)
   :impossible(reason)   => :impossible(reason)
 }
@@ -88,10 +88,13 @@ fn card_for(rolls: [Int]) -> Card fails Refusal {
   card
 }
 
-fn Card.frames(self) -> List<Frame> {
-  List.filled_by(@entries.size, index => {
-    entry = @entries[index]
-    so_far = @entries[..index + 1]
+pub fn turn_after(rolls: [Int]) -> Turn? fails Refusal { card_for(rolls).next }
+
+pub fn frames_for(rolls: [Int]) -> List<Frame> fails Refusal {
+  card = card_for(rolls)
+  List.filled_by(card.entries.size, index => {
+    entry = card.entries[index]
+    so_far = card.entries[..index + 1]
     Frame {
       first_roll: entry.first_roll,
       rolls: entry.rolls,
@@ -191,68 +194,7 @@ fn misplacing(mark: Mark) -> Text {
   "can't be /, which is only for the second ball at a rack"
 }
 
-// The line that a scorekeeper would type for these edits.
-pub fn typed(steps: [MarkedEdit]) -> Text {
-  steps
-    .map(step => match step {
-      :roll(pins) => "roll {typed_unsplit(pins)}"
-      :change(roll, pins) => "change {roll} {typed_mark(pins)}"
-      :insert(roll, pins) => "insert {roll} {typed_mark(pins)}"
-      :remove(roll) => "remove {roll}"
-    })
-    .join("; ")
-}
-
-pub fn typed_by_frame(steps: [FrameEdit]) -> Text {
-  steps
-    .map(step => match step {
-      :change(frame, marks) => "change frame {frame} {marks.map(typed_unsplit).join(" ")}"
-      :insert(frame, marks) => "insert frame {frame} {marks.map(typed_unsplit).join(" ")}"
-      :remove(frame) => "remove frame {frame}"
-    })
-    .join("; ")
-}
-
-fn typed_mark(mark: Mark) -> Text {
-  match mark {
-    :pins(count) => "{count}"
-    :strike => "X"
-    :spare => "/"
-  }
-}
-
-// Whether a mark can't be typed where a word may hold several rolls. No possible roll is like that.
-pub fn needs_stray_zero(mark: Mark) -> Bool {
-  word = typed_unsplit(mark)
-  word.has('0') and not ["0", "10"].has(word)
-}
-
-// Where a word may hold several rolls, it takes a + or a 0 to keep 11 or -1 from being split.
-fn typed_unsplit(mark: Mark) -> Text {
-  match mark {
-    :pins(count) if count > 10 => "+{count}"
-    :pins(count) if count < 0 => "{count}".replace("-", "-0")
-    else => typed_mark(mark)
-  }
-}
-
 fn place(turn: Turn) -> Text { "roll {turn.roll} (frame {turn.frame}, ball {turn.ball})" }
-
-// A drawn ball. `clear` knocks down all that's standing, so that strikes and spares are common.
-pub type Ball = clear | leave_some(Played)
-
-// The rolls of a whole game, which takes as many of these balls as it needs.
-pub fn whole_game(balls: [Ball; 21]) -> List<Int> fails Refusal {
-  var card = Card {}, rolls = List<Int>()
-  for ball in balls {
-    turn = card.next else break
-    pins = if ball is :leave_some(count) { count % turn.standing } else { turn.standing }
-    card.write(turn.roll, pins)
-    rolls.push(pins)
-  }
-
-  rolls
-}
 
 fn spliced<T: Copy>(rolls: [T], roll: Int, removed: Int, added: [T]) -> List<T> fails Refusal {
   if roll < 1 or roll - 1 + removed > rolls.size {
@@ -276,7 +218,7 @@ fn drafted<T: Copy>(rolls: [T], steps: [edits.Edit<T>]) -> List<T> fails Refusal
   draft
 }
 
-fn corrected(rolls: [Int], steps: [Edit]) -> List<Int> fails Refusal {
+pub fn corrected(rolls: [Int], steps: [Edit]) -> List<Int> fails Refusal {
   draft = drafted(rolls, steps)
   _ = card_for(draft)
   draft
@@ -330,223 +272,4 @@ pub fn corrected_by_frame(rolls: [Int], steps: [FrameEdit]) -> List<Int> fails F
   }
 
   card.entries.flat_map(entry => entry.rolls)
-}
-
-// Makes the edits in both, and expects the same refusal or the same game.
-fn compare(edit game: Game, steps: [Edit]) {
-  var wanted = copy game.rolls
-  var wanted_refusal: Refusal? = none
-  wanted = corrected(game.rolls, steps) catch e {
-    wanted_refusal = e
-    wanted
-  }
-
-  var refusal: Refusal? = none
-  game.apply_all(steps) catch e { refusal = e }
-
-  card = card_for(wanted)
-  expect refusal == wanted_refusal
-  expect refusal.map(reason => "{reason}")
-    == wanted_refusal.map(reason => wording_of(as_marked_refusal(reason)))
-  expect game.rolls == wanted
-  expect game.frames() == card.frames()
-  expect game.next_turn() == card.next
-}
-
-test "every tenth frame agrees with the model, after each kind of ninth" {
-  ninth = each(List.filled(1, 10), [6, 4], [3, 4])
-  for first in -1..=11 {
-    for second in -1..=11 {
-      for third in -1..=11 {
-        var game = Game.of(List.filled(8, 10) + ninth)
-        for pins in [first, second, third, 0] { compare(edit game, [:roll(pins)]) }
-      }
-    }
-  }
-}
-
-// These reach one past each end of what's allowed.
-type AnyPins = Int where -1 <= it <= 11
-type AnyRoll = Int where 0 <= it <= 23
-pub type Played = Int where 0 <= it <= 10
-
-type Step = roll(AnyPins) | change(AnyRoll, AnyPins) | insert(AnyRoll, AnyPins) | remove(AnyRoll)
-
-table as_edit(step: Step) -> Edit {
-  :roll(pins)         => :roll(pins)
-  :change(roll, pins) => :change(roll, pins)
-  :insert(roll, pins) => :insert(roll, pins)
-  :remove(roll)       => :remove(roll)
-}
-
-test "a corrected game agrees with the model, and with one entered from the start" (
-  balls: [Played; 21],
-  corrections: List<(Step, Step?)>,
-) {
-  // Bowl a whole game first, since random edits alone would seldom reach the tenth frame.
-  var game = Game.new()
-  for ball in balls {
-    turn = game.next_turn() else break
-    compare(edit game, [:roll(min(ball, turn.standing))])
-  }
-
-  for (first, second) in corrections {
-    var steps: List<Edit> = [as_edit(first)]
-    if second is some(step) { steps.push(as_edit(step)) }
-    compare(edit game, steps)
-
-    var fresh = Game.new()
-    for pins in game.rolls { fresh.apply(:roll(pins)) }
-    expect fresh.frames() == game.frames()
-  }
-}
-
-fn compare_in_marks(edit game: Game, steps: [MarkedEdit]) {
-  var wanted_refusal: MarkedRefusal? = none
-  wanted = corrected_in_marks(game.rolls, steps) catch e {
-    wanted_refusal = e
-    copy game.rolls
-  }
-
-  var refusal: MarkedRefusal? = none
-  game.apply_marked(steps) catch e { refusal = e }
-
-  expect refusal == wanted_refusal
-  expect refusal.map(reason => "{reason}") == wanted_refusal.map(reason => wording_of(reason))
-  expect game.rolls == wanted
-}
-
-const telling_marks: List<Mark> = [
-  :strike,
-  :spare,
-  :pins(-1),
-  :pins(0),
-  :pins(3),
-  :pins(7),
-  :pins(10),
-]
-
-test "marks agree with the model, from the ninth frame to past the game's end" {
-  bowled = List.filled(8, 10) + each(List<Int>(), [0], [10], [3, 4])
-  for first in telling_marks {
-    for second in telling_marks {
-      for third in telling_marks {
-        for fourth in telling_marks {
-          var game = Game.of(bowled)
-          compare_in_marks(edit game, [:roll(first), :roll(second), :roll(third), :roll(fourth)])
-        }
-      }
-    }
-  }
-}
-
-pub type AnyMark = pins(AnyPins) | strike | spare
-
-pub table as_mark(mark: AnyMark) -> Mark {
-  :pins(count) => :pins(count)
-  :strike      => :strike
-  :spare       => :spare
-}
-
-pub type MarkedStep =
-  | roll(AnyMark)
-  | change(AnyRoll, AnyMark)
-  | insert(AnyRoll, AnyMark)
-  | remove(AnyRoll)
-
-pub fn as_marked_edit(step: MarkedStep) -> MarkedEdit {
-  match step {
-    :roll(mark) => :roll(as_mark(mark))
-    :change(roll, mark) => :change(roll, as_mark(mark))
-    :insert(roll, mark) => :insert(roll, as_mark(mark))
-    :remove(roll) => :remove(roll)
-  }
-}
-
-test "a game that's corrected in marks agrees with the model" (
-  balls: [Ball; 21],
-  unbowled: Played,
-  corrections: List<(MarkedStep, MarkedStep?)>,
-) {
-  rolls = whole_game(balls)
-  var game = Game.of(rolls[..rolls.size - unbowled])
-  for (first, second) in corrections {
-    var steps: List<MarkedEdit> = [as_marked_edit(first)]
-    if second is some(step) { steps.push(as_marked_edit(step)) }
-    compare_in_marks(edit game, steps)
-  }
-}
-
-fn compare_by_frame(edit game: Game, steps: [FrameEdit]) {
-  var wanted_refusal: FrameRefusal? = none
-  wanted = corrected_by_frame(game.rolls, steps) catch e {
-    wanted_refusal = e
-    copy game.rolls
-  }
-
-  var refusal: FrameRefusal? = none
-  game.apply_frames(steps) catch e { refusal = e }
-
-  expect refusal == wanted_refusal
-  expect refusal.map(reason => "{reason}") == wanted_refusal.map(reason => frame_wording_of(reason))
-  expect game.rolls == wanted
-}
-
-test "frames of up to four marks agree with the model, in and around the tenth" {
-  bowled = each(List.filled(9, 10), List.filled(12, 10), List.filled(19, 4))
-  frame = each(9, 10, 11)
-  var frames: List<List<Mark>> = [[]]
-  for _ in 0..=4 {
-    for marks in frames {
-      var game = Game.of(bowled)
-      compare_by_frame(edit game, [:change(frame, marks)])
-      game = Game.of(bowled)
-      compare_by_frame(edit game, [:insert(frame, marks)])
-    }
-
-    frames = frames.flat_map(marks => telling_marks.map(mark => marks + [mark]))
-  }
-}
-
-type AnyFrame = Int where 0 <= it <= 12
-type FirstBall = Int where 0 <= it <= 9
-
-// Most of these are good frames, since marks that were drawn freely would seldom be accepted.
-pub type DrawnFrame =
-  | strike
-  | spare(FirstBall)
-  | open(FirstBall, FirstBall)
-  | free(AnyMark, List<AnyMark>)
-
-pub type FrameStep = change(AnyFrame, DrawnFrame) | insert(AnyFrame, DrawnFrame) | remove(AnyFrame)
-
-fn as_marks(frame: DrawnFrame) -> List<Mark> {
-  match frame {
-    :strike => [:strike]
-    :spare(first) => [:pins(first), :spare]
-    :open(first, second) => [:pins(first), :pins(second % (10 - first))]
-    :free(first, rest) => [as_mark(first)] + rest.map(mark => as_mark(mark))
-  }
-}
-
-pub fn as_frame_edit(step: FrameStep) -> FrameEdit {
-  match step {
-    :change(frame, drawn) => :change(frame, as_marks(drawn))
-    :insert(frame, drawn) => :insert(frame, as_marks(drawn))
-    :remove(frame) => :remove(frame)
-  }
-}
-
-test "a game that's corrected by frame agrees with the model" (
-  balls: [Ball; 21],
-  unbowled: Played,
-  corrections: List<(FrameStep, FrameStep?)>,
-) {
-  rolls = whole_game(balls)
-  var game = Game.of(rolls[..rolls.size - unbowled])
-  for (first, second) in corrections {
-    var steps: List<FrameEdit> = [as_frame_edit(first)]
-    if second is some(step) { steps.push(as_frame_edit(step)) }
-    compare_by_frame(edit game, steps)
-  }
 }

@@ -1,4 +1,5 @@
-import ./model { Ball }
+import ./drawn { Ball }
+import ./model
 
 test "a frame that's waiting shows as pending, and so does its total" {
   expect render(Game.of([10, 7, 3, 10, 4])) == """
@@ -45,7 +46,7 @@ fn expect_model_sheet_after_each(rolls: [Int]) {
 }
 
 test "a drawn game prints the model's sheet after every roll" (balls: [Ball; 21]) {
-  expect_model_sheet_after_each(model.whole_game(balls))
+  expect_model_sheet_after_each(drawn.whole_game(balls))
 }
 
 test "so do the lowest, highest and longest games" {

@@ -1,8 +1,8 @@
 // Where X, / and - may be typed, and how the sheet shows them.
 import server/scenarios
 import ../../bowling { Game }
+import ../drawn { Ball }
 import ../main { expect_session, outcome }
-import ../model { Ball }
 import ../sheet
 
 test "marks and numbers are both shown as marks" with scenarios {
@@ -99,7 +99,7 @@ fn expect_sheet_to_read_back(rolls: [Int]) {
 }
 
 test "typing the sheet's marks into a new game gives the same game" (balls: [Ball; 21]) {
-  rolls = model.whole_game(balls)
+  rolls = drawn.whole_game(balls)
   for count in 1..=rolls.size { expect_sheet_to_read_back(rolls[..count]) }
 }
 
