@@ -1,23 +1,36 @@
 // Compares the library with the model.
-import ../bowling { Edit, FrameEdit, FrameRefusal, Game, Mark, MarkedEdit, MarkedRefusal, Refusal }
+import ../bowling { Edit, FrameEdit, Game, Mark, MarkedEdit }
 import ./drawn { Ball, FrameStep, MarkedStep, Played, Step }
-import ./model
+import ./model { Correction, Reason }
 
-// Makes the edits in both, and expects the same refusal or the same game.
-fn compare(edit game: Game, steps: [Edit]) {
-  var wanted = copy game.rolls
-  var wanted_refusal: Refusal? = none
-  wanted = model.corrected(game.rolls, steps) catch e {
-    wanted_refusal = e
-    wanted
+data Refused { reason: Reason, wording: Text }
+
+fn apply(edit game: Game, correction: Correction) fails Refused {
+  match correction {
+    :in_pins(steps) => game.apply_all(steps) catch e {
+      fail Refused { reason: :by_roll(model.as_marked_refusal(e)), wording: "{e}" }
+    }
+    :in_marks(steps) => game.apply_marked(steps) catch e {
+      fail Refused { reason: :by_roll(e), wording: "{e}" }
+    }
+    :by_frame(steps) => game.apply_frames(steps) catch e {
+      fail Refused { reason: :by_frame(e), wording: "{e}" }
+    }
+  }
+}
+
+// Makes a correction in both, and expects the same refusal, if any, and then the same game.
+fn compare(edit game: Game, correction: Correction) {
+  var wanted_refusal: Refused? = none
+  wanted = model.corrected(game.rolls, correction) catch reason {
+    wanted_refusal = Refused { reason, wording: model.wording_of(reason) }
+    copy game.rolls
   }
 
-  var refusal: Refusal? = none
-  game.apply_all(steps) catch e { refusal = e }
+  var refusal: Refused? = none
+  apply(edit game, correction) catch e { refusal = e }
 
   expect refusal == wanted_refusal
-  expect refusal.map(reason => "{reason}")
-    == wanted_refusal.map(reason => model.wording_of(model.as_marked_refusal(reason)))
   expect game.rolls == wanted
   expect game.frames() == model.frames_for(wanted)
   expect game.next_turn() == model.turn_after(wanted)
@@ -29,7 +42,7 @@ test "every tenth frame agrees with the model, after each kind of ninth" {
     for second in -1..=11 {
       for third in -1..=11 {
         var game = Game.of(List.filled(8, 10) + ninth)
-        for pins in [first, second, third, 0] { compare(edit game, [:roll(pins)]) }
+        for pins in [first, second, third, 0] { compare(edit game, :in_pins([:roll(pins)])) }
       }
     }
   }
@@ -43,33 +56,18 @@ test "a corrected game agrees with the model, and with one entered from the star
   var game = Game.new()
   for ball in balls {
     turn = game.next_turn() else break
-    compare(edit game, [:roll(min(ball, turn.standing))])
+    compare(edit game, :in_pins([:roll(min(ball, turn.standing))]))
   }
 
   for (first, second) in corrections {
     var steps: List<Edit> = [drawn.as_edit(first)]
     if second is some(step) { steps.push(drawn.as_edit(step)) }
-    compare(edit game, steps)
+    compare(edit game, :in_pins(steps))
 
     var fresh = Game.new()
     for pins in game.rolls { fresh.apply(:roll(pins)) }
     expect fresh.frames() == game.frames()
   }
-}
-
-fn compare_in_marks(edit game: Game, steps: [MarkedEdit]) {
-  var wanted_refusal: MarkedRefusal? = none
-  wanted = model.corrected_in_marks(game.rolls, steps) catch e {
-    wanted_refusal = e
-    copy game.rolls
-  }
-
-  var refusal: MarkedRefusal? = none
-  game.apply_marked(steps) catch e { refusal = e }
-
-  expect refusal == wanted_refusal
-  expect refusal.map(reason => "{reason}") == wanted_refusal.map(reason => model.wording_of(reason))
-  expect game.rolls == wanted
 }
 
 const telling_marks: List<Mark> = [
@@ -89,7 +87,7 @@ test "marks agree with the model, from the ninth frame to past the game's end" {
       for third in telling_marks {
         for fourth in telling_marks {
           var game = Game.of(bowled)
-          compare_in_marks(edit game, [:roll(first), :roll(second), :roll(third), :roll(fourth)])
+          compare(edit game, :in_marks([:roll(first), :roll(second), :roll(third), :roll(fourth)]))
         }
       }
     }
@@ -106,24 +104,8 @@ test "a game that's corrected in marks agrees with the model" (
   for (first, second) in corrections {
     var steps: List<MarkedEdit> = [drawn.as_marked_edit(first)]
     if second is some(step) { steps.push(drawn.as_marked_edit(step)) }
-    compare_in_marks(edit game, steps)
+    compare(edit game, :in_marks(steps))
   }
-}
-
-fn compare_by_frame(edit game: Game, steps: [FrameEdit]) {
-  var wanted_refusal: FrameRefusal? = none
-  wanted = model.corrected_by_frame(game.rolls, steps) catch e {
-    wanted_refusal = e
-    copy game.rolls
-  }
-
-  var refusal: FrameRefusal? = none
-  game.apply_frames(steps) catch e { refusal = e }
-
-  expect refusal == wanted_refusal
-  expect refusal.map(reason => "{reason}")
-    == wanted_refusal.map(reason => model.frame_wording_of(reason))
-  expect game.rolls == wanted
 }
 
 test "frames of up to four marks agree with the model, in and around the tenth" {
@@ -133,9 +115,9 @@ test "frames of up to four marks agree with the model, in and around the tenth" 
   for _ in 0..=4 {
     for marks in frames {
       var game = Game.of(bowled)
-      compare_by_frame(edit game, [:change(frame, marks)])
+      compare(edit game, :by_frame([:change(frame, marks)]))
       game = Game.of(bowled)
-      compare_by_frame(edit game, [:insert(frame, marks)])
+      compare(edit game, :by_frame([:insert(frame, marks)]))
     }
 
     frames = frames.flat_map(marks => telling_marks.map(mark => marks + [mark]))
@@ -152,6 +134,6 @@ test "a game that's corrected by frame agrees with the model" (
   for (first, second) in corrections {
     var steps: List<FrameEdit> = [drawn.as_frame_edit(first)]
     if second is some(step) { steps.push(drawn.as_frame_edit(step)) }
-    compare_by_frame(edit game, steps)
+    compare(edit game, :by_frame(steps))
   }
 }

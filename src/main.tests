@@ -123,7 +123,7 @@ fn Session.type_edits(edit self, steps: [MarkedEdit]) {
 
   earlier = @rolls
   @rolls = model.corrected_in_marks(@rolls, steps) catch refusal {
-    @refuse(model.wording_of(refusal))
+    @refuse(model.wording_of(:by_roll(refusal)))
     return
   }
 

@@ -7,6 +7,12 @@ import ../bowling {
 }
 import ./edits
 
+// A correction, in each form that the library takes.
+pub type Correction = in_pins(List<Edit>) | in_marks(List<MarkedEdit>) | by_frame(List<FrameEdit>)
+
+// Why a correction of any form is refused.
+pub type Reason = by_roll(MarkedRefusal) | by_frame(FrameRefusal)
+
 data Entry {
   first_roll: Int,
   rolls: List<Int> = [],
@@ -155,7 +161,14 @@ pub fn sheet_for(rolls: [Int], earlier: List<Int>? = none) -> Text fails Refusal
 }
 
 // The words that a refusal should be given in.
-pub fn wording_of(refusal: MarkedRefusal) -> Text {
+pub fn wording_of(reason: Reason) -> Text {
+  match reason {
+    :by_roll(refusal) => roll_wording_of(refusal)
+    :by_frame(refusal) => frame_wording_of(refusal)
+  }
+}
+
+fn roll_wording_of(refusal: MarkedRefusal) -> Text {
   match refusal {
     :no_such_roll(NoSuchRoll { roll, count }) =>
       "there's no roll {roll} in a game of {count} roll{if count == 1 { "" } else { "s" }}"
@@ -218,7 +231,18 @@ fn drafted<T: Copy>(rolls: [T], steps: [edits.Edit<T>]) -> List<T> fails Refusal
   draft
 }
 
-pub fn corrected(rolls: [Int], steps: [Edit]) -> List<Int> fails Refusal {
+// The rolls that a correction leaves.
+pub fn corrected(rolls: [Int], correction: Correction) -> List<Int> fails Reason {
+  match correction {
+    :in_pins(steps) => corrected_in_pins(rolls, steps) catch e {
+      fail :by_roll(as_marked_refusal(e))
+    }
+    :in_marks(steps) => corrected_in_marks(rolls, steps) catch e { fail :by_roll(e) }
+    :by_frame(steps) => corrected_by_frame(rolls, steps) catch e { fail :by_frame(e) }
+  }
+}
+
+fn corrected_in_pins(rolls: [Int], steps: [Edit]) -> List<Int> fails Refusal {
   draft = drafted(rolls, steps)
   _ = card_for(draft)
   draft
