@@ -1,6 +1,6 @@
 // Compares the library with the model.
-import ../bowling { Edit, FrameEdit, Game, Mark, MarkedEdit }
-import ./drawn { Ball, FrameStep, MarkedStep, Played, Step }
+import ../bowling { Game, Mark }
+import ./drawn { AnyMark, AnyPins, Ball, FrameStep, Pins, RollsLeft, Steps }
 import ./model { Correction, Reason }
 
 data Refused { reason: Reason, wording: Text }
@@ -49,8 +49,8 @@ test "every tenth frame agrees with the model, after each kind of ninth" {
 }
 
 test "a corrected game agrees with the model, and with one entered from the start" (
-  balls: [Played; 21],
-  corrections: List<(Step, Step?)>,
+  balls: [Pins; 21],
+  corrections: List<Steps<AnyPins>>,
 ) {
   // Bowl a whole game first, since random edits alone would seldom reach the tenth frame.
   var game = Game.new()
@@ -59,10 +59,8 @@ test "a corrected game agrees with the model, and with one entered from the star
     compare(edit game, :in_pins([:roll(min(ball, turn.standing))]))
   }
 
-  for (first, second) in corrections {
-    var steps: List<Edit> = [drawn.as_edit(first)]
-    if second is some(step) { steps.push(drawn.as_edit(step)) }
-    compare(edit game, :in_pins(steps))
+  for steps in corrections {
+    compare(edit game, :in_pins(drawn.pin_edits(steps)))
 
     var fresh = Game.new()
     for pins in game.rolls { fresh.apply(:roll(pins)) }
@@ -96,16 +94,11 @@ test "marks agree with the model, from the ninth frame to past the game's end" {
 
 test "a game that's corrected in marks agrees with the model" (
   balls: [Ball; 21],
-  unbowled: Played,
-  corrections: List<(MarkedStep, MarkedStep?)>,
+  rolls_left: RollsLeft,
+  corrections: List<Steps<AnyMark>>,
 ) {
-  rolls = drawn.whole_game(balls)
-  var game = Game.of(rolls[..rolls.size - unbowled])
-  for (first, second) in corrections {
-    var steps: List<MarkedEdit> = [drawn.as_marked_edit(first)]
-    if second is some(step) { steps.push(drawn.as_marked_edit(step)) }
-    compare(edit game, :in_marks(steps))
-  }
+  var game = Game.of(drawn.game_so_far(balls, rolls_left))
+  for steps in corrections { compare(edit game, :in_marks(drawn.marked_edits(steps))) }
 }
 
 test "frames of up to four marks agree with the model, in and around the tenth" {
@@ -126,14 +119,11 @@ test "frames of up to four marks agree with the model, in and around the tenth" 
 
 test "a game that's corrected by frame agrees with the model" (
   balls: [Ball; 21],
-  unbowled: Played,
+  rolls_left: RollsLeft,
   corrections: List<(FrameStep, FrameStep?)>,
 ) {
-  rolls = drawn.whole_game(balls)
-  var game = Game.of(rolls[..rolls.size - unbowled])
+  var game = Game.of(drawn.game_so_far(balls, rolls_left))
   for (first, second) in corrections {
-    var steps: List<FrameEdit> = [drawn.as_frame_edit(first)]
-    if second is some(step) { steps.push(drawn.as_frame_edit(step)) }
-    compare(edit game, :by_frame(steps))
+    compare(edit game, :by_frame(drawn.frame_edits(drawn.one_or_two(first, second))))
   }
 }

@@ -1,9 +1,18 @@
-// The games and edits that tests draw at random.
-import ../bowling { Edit, FrameEdit, Mark, MarkedEdit, Refusal }
+// The games and corrections that tests draw at random.
+import ../bowling { FrameEdit, Mark, MarkedEdit, Refusal }
+import ./edits { Edit }
 import ./model
 
-// A drawn ball. `clear` knocks down all that's standing, so that strikes and spares are common.
-pub type Ball = clear | leave_some(Played)
+pub type Pins = Int where 0 <= it <= 10
+type FirstBall = Int where 0 <= it <= 9
+
+// These reach one past each end of what's allowed.
+pub type AnyPins = Int where -1 <= it <= 11
+type AnyRoll = Int where 0 <= it <= 23
+type AnyFrame = Int where 0 <= it <= 12
+
+// `clear` knocks down all that's standing, so that strikes and spares are common.
+pub type Ball = clear | leave_some(Pins)
 
 // The rolls of a whole game, which takes as many of these balls as it needs.
 pub fn whole_game(balls: [Ball; 21]) -> List<Int> fails Refusal {
@@ -16,49 +25,44 @@ pub fn whole_game(balls: [Ball; 21]) -> List<Int> fails Refusal {
   rolls
 }
 
-// These reach one past each end of what's allowed.
-type AnyPins = Int where -1 <= it <= 11
-type AnyRoll = Int where 0 <= it <= 23
-pub type Played = Int where 0 <= it <= 10
+// How many of a game's rolls are still to be bowled. The shortest game has eleven.
+pub type RollsLeft = Int where 0 <= it <= 10
 
-pub type Step =
-  | roll(AnyPins)
-  | change(AnyRoll, AnyPins)
-  | insert(AnyRoll, AnyPins)
-  | remove(AnyRoll)
-
-pub table as_edit(step: Step) -> Edit {
-  :roll(pins)         => :roll(pins)
-  :change(roll, pins) => :change(roll, pins)
-  :insert(roll, pins) => :insert(roll, pins)
-  :remove(roll)       => :remove(roll)
+pub fn game_so_far(balls: [Ball; 21], rolls_left: RollsLeft) -> List<Int> fails Refusal {
+  rolls = whole_game(balls)
+  rolls[..rolls.size - rolls_left]
 }
 
 pub type AnyMark = pins(AnyPins) | strike | spare
 
-pub table as_mark(mark: AnyMark) -> Mark {
+table as_mark(mark: AnyMark) -> Mark {
   :pins(count) => :pins(count)
   :strike      => :strike
   :spare       => :spare
 }
 
-pub type MarkedStep =
-  | roll(AnyMark)
-  | change(AnyRoll, AnyMark)
-  | insert(AnyRoll, AnyMark)
-  | remove(AnyRoll)
+// An edit by roll, of `AnyPins` or `AnyMark`.
+pub type Step<T> = roll(T) | change(AnyRoll, T) | insert(AnyRoll, T) | remove(AnyRoll)
 
-pub fn as_marked_edit(step: MarkedStep) -> MarkedEdit {
-  match step {
-    :roll(mark) => :roll(as_mark(mark))
-    :change(roll, mark) => :change(roll, as_mark(mark))
-    :insert(roll, mark) => :insert(roll, as_mark(mark))
+// A correction has just one step or two, since a longer one would seldom be accepted.
+pub data Steps<T> { first: Step<T>, second: Step<T>? }
+
+pub fn pin_edits(steps: Steps<AnyPins>) -> List<Edit<Int>> { as_edits(steps, pins => Int(pins)) }
+
+pub fn marked_edits(steps: Steps<AnyMark>) -> List<MarkedEdit> { as_edits(steps, as_mark) }
+
+fn as_edits<T: Copy, U: Copy + Owned>(steps: Steps<T>, convert: fn(T) -> U) -> List<Edit<U>> {
+  one_or_two(steps.first, steps.second).map(step => match step {
+    :roll(pins) => Edit.roll(convert(pins))
+    :change(roll, pins) => :change(roll, convert(pins))
+    :insert(roll, pins) => :insert(roll, convert(pins))
     :remove(roll) => :remove(roll)
-  }
+  })
 }
 
-type AnyFrame = Int where 0 <= it <= 12
-type FirstBall = Int where 0 <= it <= 9
+pub fn one_or_two<T: Copy>(first: T, second: T?) -> List<T> {
+  if second is some(other) { [first, other] } else { [first] }
+}
 
 // Most of these are good frames, since marks that were drawn freely would seldom be accepted.
 pub type DrawnFrame =
@@ -66,8 +70,6 @@ pub type DrawnFrame =
   | spare(FirstBall)
   | open(FirstBall, FirstBall)
   | free(AnyMark, List<AnyMark>)
-
-pub type FrameStep = change(AnyFrame, DrawnFrame) | insert(AnyFrame, DrawnFrame) | remove(AnyFrame)
 
 fn as_marks(frame: DrawnFrame) -> List<Mark> {
   match frame {
@@ -78,10 +80,12 @@ fn as_marks(frame: DrawnFrame) -> List<Mark> {
   }
 }
 
-pub fn as_frame_edit(step: FrameStep) -> FrameEdit {
-  match step {
-    :change(frame, drawn) => :change(frame, as_marks(drawn))
+pub type FrameStep = change(AnyFrame, DrawnFrame) | insert(AnyFrame, DrawnFrame) | remove(AnyFrame)
+
+pub fn frame_edits(steps: [FrameStep]) -> List<FrameEdit> {
+  steps.map(step => match step {
+    :change(frame, drawn) => FrameEdit.change(frame, as_marks(drawn))
     :insert(frame, drawn) => :insert(frame, as_marks(drawn))
     :remove(frame) => :remove(frame)
-  }
+  })
 }

@@ -2,7 +2,7 @@
 // on a simulated machine. Each rule about marks, words or corrections has its tests in sessions/.
 import server/scenarios { CommandResult, run_command }
 import ../bowling { FrameEdit, MarkedEdit }
-import ./drawn { Ball, FrameStep, MarkedStep, Played }
+import ./drawn { AnyMark, Ball, FrameStep, RollsLeft, Steps }
 import ./model
 import ./typist
 
@@ -92,11 +92,7 @@ pub table Typo    | line: Str                 | reason: Str {
   mixed           | "roll 0; remove frame 99" | "commands by frame and by roll can't be mixed in one line"
 }
 
-type Line =
-  | blank
-  | mistyped(Typo)
-  | correction(MarkedStep, MarkedStep?)
-  | by_frame(FrameStep, List<FrameStep>)
+type Line = blank | mistyped(Typo) | by_roll(Steps<AnyMark>) | by_frame(FrameStep, List<FrameStep>)
 
 // What's been typed so far, and what the model says that the command does with it.
 data Session {
@@ -151,13 +147,12 @@ fn Session.type_frame_edits(edit self, steps: [FrameEdit]) {
 
 test "a drawn session gets the model's sheets, reasons and exit code" (
   balls: [Ball; 21],
-  unbowled: Played,
+  rolls_left: RollsLeft,
   lines: List<Line>,
 ) with scenarios {
   // Bowl most of a game first, since random edits alone would seldom name a roll that's there.
   var session = Session {}
-  rolls = drawn.whole_game(balls)
-  for pins in rolls[..rolls.size - unbowled] { session.type_edits([:roll(:pins(pins))]) }
+  for pins in drawn.game_so_far(balls, rolls_left) { session.type_edits([:roll(:pins(pins))]) }
 
   for line in lines {
     match line {
@@ -166,11 +161,8 @@ test "a drawn session gets the model's sheets, reasons and exit code" (
         session.type_line(typo.line)
         session.refuse(typo.reason)
       }
-      :correction(only, none) => session.type_edits([drawn.as_marked_edit(only)])
-      :correction(first, some(second)) =>
-        session.type_edits([drawn.as_marked_edit(first), drawn.as_marked_edit(second)])
-      :by_frame(first, rest) =>
-        session.type_frame_edits([drawn.as_frame_edit(first)] + rest.map(drawn.as_frame_edit))
+      :by_roll(steps) => session.type_edits(drawn.marked_edits(steps))
+      :by_frame(first, rest) => session.type_frame_edits(drawn.frame_edits([first] + rest))
     }
   }
 
