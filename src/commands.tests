@@ -112,10 +112,26 @@ test "a line with a mistake anywhere in it is unreadable" {
   expect parse(each("remove", "remove 1 2")) fails :bad_remove
 }
 
-test "any edits can be typed, but for a new roll that needs a stray 0" (steps: List<MarkedEdit>) {
-  readable = steps.filter(step => not (step is :roll(mark) and typist.needs_stray_zero(mark)))
-  expect parse(typist.typed(readable)) == Edits { by_roll: readable }
-  if readable != steps { expect parse(typist.typed(steps)) fails :stray_zero }
+fn can_be_typed(step: MarkedEdit) -> Bool {
+  _ = typist.line_for(:in_marks([step])) catch _ { return false }
+  true
+}
+
+test "any edits that can be typed are read back" (drawn: List<MarkedEdit>) {
+  steps = drawn.filter(can_be_typed)
+  expect parse(typist.line_for(:in_marks(steps))) == Edits { by_roll: steps }
+}
+
+test "a count that has no word can't be forced in with a sign and a 0, among any edits" (
+  count: Int,
+  around: List<MarkedEdit>,
+) {
+  if can_be_typed(:roll(:pins(count))) { return }
+  word = if count < 0 { "{count}".replace("-", "-0") } else { "+{count}" }
+  others = typist.line_for(:in_marks(around.filter(can_be_typed)))
+  for command in ["roll", "change frame 1", "insert frame 1 X"] {
+    expect parse("{others}; {command} {word}; {others}") fails :stray_zero
+  }
 }
 
 test "each frame command is read as its edit" {

@@ -1,9 +1,8 @@
 // Tests how the command answers lines of any kind, and its arguments. A session runs the real main
 // on a simulated machine. Each rule about marks, words or corrections has its tests in sessions/.
 import server/scenarios { CommandResult, run_command }
-import ../bowling { FrameEdit, MarkedEdit }
 import ./drawn { AnyMark, Ball, FrameStep, RollsLeft, Steps }
-import ./model
+import ./model { Correction }
 import ./typist
 
 fn with_tool(scene: fn()) { scenarios.run(main, autostart: false, scene) }
@@ -43,6 +42,25 @@ test "the sheet is printed after each line that has a command" with scenarios {
 
 test "with no input, nothing is printed" with scenarios { expect_session(input: "", stdout: "") }
 
+// Returns the changed frames that the last of these lines is answered with, if it lists any.
+fn changed_by(lines: [Str]) -> Text? {
+  var game = Game.new(), output = ""
+  for line in lines { output = respond(edit game, line) }
+  (_, rest) = output.cut_text("Changed frames: ")
+  copy (try rest).cut('\n').0
+}
+
+test "a line with any change, insert or remove lists the frames that differ from before it" {
+  expect changed_by(["roll 7 2", "roll 4; roll 4"]) is none
+  expect changed_by(["roll 7 2", "insert 3 4"]) == "2."
+  expect changed_by(["roll 7 2", "roll X 4; change 1 6"]) == "1, 2, 3."
+  expect changed_by(["roll 7 2 X", "remove 3"]) == "2."
+  expect changed_by(["roll 7 3", "change 2 /"]) == "none."
+
+  // The strike's score changes, but its pins don't.
+  expect changed_by(["roll X 7 2", "change 3 1"]) == "2."
+}
+
 test "a refused line gives its reason and changes nothing, and the game goes on" with scenarios {
   expect_session(
     input: "roll 6\n\nroll 4 7 4\nroll 1; undo\nremove 2\nroll 3\n",
@@ -77,19 +95,28 @@ test "empty commands are ignored, but their lines are counted" with scenarios {
   )
 }
 
+test "any line is answered or refused" (line: List<u8>) {
+  var game = Game.of([10, 3])
+  _ = respond(edit game, line) catch refused {
+    expect not refused.reason.is_empty() and game.rolls == [10, 3]
+    return
+  }
+}
+
 // Each of these begins with a command that's fine, and that mustn't be made.
-pub table Typo    | line: Str                 | reason: Str {
-  unknown         | "roll 0; undo"            | "expected roll, change, insert or remove"
-  in_roll         | "roll 0; roll 1 Y"        | "expected: roll PINS..."
-  in_change       | "roll 0; change 1"        | "expected: change ROLL PINS"
-  in_insert       | "roll 0; insert 1 2 3"    | "expected: insert ROLL PINS"
-  in_remove       | "roll 0; remove"          | "expected: remove ROLL"
-  in_change_frame | "roll 0; change frame 1"  | "expected: change frame N PINS..."
-  in_insert_frame | "roll 0; insert frame X"  | "expected: insert frame N PINS..."
-  in_remove_frame | "roll 0; remove frame"    | "expected: remove frame N"
-  stray_zero      | "roll 0; roll 1 05"       | "only the words 0 and 10 may have a 0 in them: write a miss as -"
-  unclear_dash    | "roll 0; roll 1 5-3"      | "a word like 7-2 is unclear: write 72, or 7- 2 if the - is a miss"
-  mixed           | "roll 0; remove frame 99" | "commands by frame and by roll can't be mixed in one line"
+pub table Typo    | line: Str                    | reason: Str {
+  unknown         | "roll 0; undo"               | "expected roll, change, insert or remove"
+  in_roll         | "roll 0; roll 1 Y"           | "expected: roll PINS..."
+  in_change       | "roll 0; change 1"           | "expected: change ROLL PINS"
+  in_insert       | "roll 0; insert 1 2 3"       | "expected: insert ROLL PINS"
+  in_remove       | "roll 0; remove"             | "expected: remove ROLL"
+  in_change_frame | "roll 0; change frame 1"     | "expected: change frame N PINS..."
+  in_insert_frame | "roll 0; insert frame X"     | "expected: insert frame N PINS..."
+  in_remove_frame | "roll 0; remove frame"       | "expected: remove frame N"
+  stray_zero      | "roll 0; roll 1 05"          | "only the words 0 and 10 may have a 0 in them: write a miss as -"
+  zero_in_frame   | "roll 0; insert frame 1 -01" | "only the words 0 and 10 may have a 0 in them: write a miss as -"
+  unclear_dash    | "roll 0; roll 1 5-3"         | "a word like 7-2 is unclear: write 72, or 7- 2 if the - is a miss"
+  mixed           | "roll 0; remove frame 99"    | "commands by frame and by roll can't be mixed in one line"
 }
 
 type Line = blank | mistyped(Typo) | by_roll(Steps<AnyMark>) | by_frame(FrameStep, List<FrameStep>)
@@ -110,39 +137,19 @@ fn Session.type_line(edit self, line: Str) {
 
 fn Session.refuse(edit self, reason: Str) { @stderr.add("bowl: line {@lines} refused: {reason}\n") }
 
-fn Session.type_edits(edit self, steps: [MarkedEdit]) {
-  @type_line(typist.typed(steps))
-  if steps.any(step => step is :roll(mark) and typist.needs_stray_zero(mark)) {
-    @refuse(Typo.stray_zero.reason)
-    return
-  }
+fn Session.type_correction(edit self, correction: Correction) {
+  // Only the library can be given a count that has no word, such as a new roll of -1.
+  line = typist.line_for(correction) catch _ { return }
+  @type_line(line)
 
   earlier = @rolls
-  @rolls = model.corrected_in_marks(@rolls, steps) catch refusal {
-    @refuse(model.wording_of(:by_roll(refusal)))
+  @rolls = model.corrected(@rolls, correction) catch reason {
+    @refuse(model.wording_of(reason))
     return
   }
 
-  is_correction = steps.any(step => step is :change(_, _) | :insert(_, _) | :remove(_))
-  @stdout.add(if is_correction { corrected_sheet(earlier, @rolls) } else { sheets([@rolls]) })
-}
-
-fn Session.type_frame_edits(edit self, steps: [FrameEdit]) {
-  @type_line(typist.typed_by_frame(steps))
-  if steps.any(
-    step => step is :change(_, marks) | :insert(_, marks) and marks.any(typist.needs_stray_zero)
-  ) {
-    @refuse(Typo.stray_zero.reason)
-    return
-  }
-
-  earlier = @rolls
-  @rolls = model.corrected_by_frame(@rolls, steps) catch refusal {
-    @refuse(model.frame_wording_of(refusal))
-    return
-  }
-
-  @stdout.add(corrected_sheet(earlier, @rolls))
+  only_rolls = correction is :in_marks(steps) and steps.all(step => step is :roll(_))
+  @stdout.add(if only_rolls { sheets([@rolls]) } else { corrected_sheet(earlier, @rolls) })
 }
 
 test "a drawn session gets the model's sheets, reasons and exit code" (
@@ -152,7 +159,9 @@ test "a drawn session gets the model's sheets, reasons and exit code" (
 ) with scenarios {
   // Bowl most of a game first, since random edits alone would seldom name a roll that's there.
   var session = Session {}
-  for pins in drawn.game_so_far(balls, rolls_left) { session.type_edits([:roll(:pins(pins))]) }
+  for pins in drawn.game_so_far(balls, rolls_left) {
+    session.type_correction(:in_marks([:roll(:pins(pins))]))
+  }
 
   for line in lines {
     match line {
@@ -161,8 +170,9 @@ test "a drawn session gets the model's sheets, reasons and exit code" (
         session.type_line(typo.line)
         session.refuse(typo.reason)
       }
-      :by_roll(steps) => session.type_edits(drawn.marked_edits(steps))
-      :by_frame(first, rest) => session.type_frame_edits(drawn.frame_edits([first] + rest))
+      :by_roll(steps) => session.type_correction(:in_marks(drawn.marked_edits(steps)))
+      :by_frame(first, rest) =>
+        session.type_correction(:by_frame(drawn.frame_edits([first] + rest)))
     }
   }
 
@@ -197,31 +207,4 @@ test "a file's name is refused as an argument, with a pointer to the help" with 
     expect answer.exit_code == 2 and answer.stdout == ""
     expect answer.stderr.contains("--help")
   })
-}
-
-// Returns the changed frames that the last of these lines is answered with, if it lists any.
-fn changed_by(lines: [Str]) -> Text? {
-  var game = Game.new(), output = ""
-  for line in lines { output = respond(edit game, line) }
-  (_, rest) = output.cut_text("Changed frames: ")
-  copy (try rest).cut('\n').0
-}
-
-test "a line with any change, insert or remove lists the frames that differ from before it" {
-  expect changed_by(["roll 7 2", "roll 4; roll 4"]) is none
-  expect changed_by(["roll 7 2", "insert 3 4"]) == "2."
-  expect changed_by(["roll 7 2", "roll X 4; change 1 6"]) == "1, 2, 3."
-  expect changed_by(["roll 7 2 X", "remove 3"]) == "2."
-  expect changed_by(["roll 7 3", "change 2 /"]) == "none."
-
-  // The strike's score changes, but its pins don't.
-  expect changed_by(["roll X 7 2", "change 3 1"]) == "2."
-}
-
-test "any line is answered or refused" (line: List<u8>) {
-  var game = Game.of([10, 3])
-  _ = respond(edit game, line) catch refused {
-    expect not refused.reason.is_empty() and game.rolls == [10, 3]
-    return
-  }
 }

@@ -182,7 +182,7 @@ fn roll_wording_of(refusal: MarkedRefusal) -> Text {
   }
 }
 
-pub fn frame_wording_of(refusal: FrameRefusal) -> Text {
+fn frame_wording_of(refusal: FrameRefusal) -> Text {
   match refusal {
     :no_such_frame(frame, count) =>
       "there's no frame {frame} in a game of {count} frame{if count == 1 { "" } else { "s" }}"
@@ -248,7 +248,7 @@ fn corrected_in_pins(rolls: [Int], steps: [Edit]) -> List<Int> fails Refusal {
   draft
 }
 
-pub fn corrected_in_marks(rolls: [Int], steps: [MarkedEdit]) -> List<Int> fails MarkedRefusal {
+fn corrected_in_marks(rolls: [Int], steps: [MarkedEdit]) -> List<Int> fails MarkedRefusal {
   draft = drafted(rolls.map(pins => Mark.pins(pins)), steps) catch e { fail as_marked_refusal(e) }
   var card = Card {}, result = List<Int>()
   for at, mark in draft { result.push(card.write_mark(at + 1, mark)) }
@@ -274,7 +274,7 @@ fn Card.write_frame(edit self, frame: Int, marks: [Mark], is_last: Bool) fails F
   if not is_last and @next?.frame == frame { fail :unfinished }
 }
 
-pub fn corrected_by_frame(rolls: [Int], steps: [FrameEdit]) -> List<Int> fails FrameRefusal {
+fn corrected_by_frame(rolls: [Int], steps: [FrameEdit]) -> List<Int> fails FrameRefusal {
   earlier = card_for(rolls) catch _ { panic("the rolls are a game") }
   var draft = earlier.entries.map(entry => entry.rolls.map(pins => Mark.pins(pins)))
   for step in steps {

@@ -1,47 +1,49 @@
-// Types edits as commands, for the tests of the parser and of the command.
+// Types corrections as commands, for the tests of the parser and of the command.
 import ../bowling { FrameEdit, Mark, MarkedEdit }
+import ./model { Correction }
 
-// The line that a scorekeeper would type for these edits.
-pub fn typed(steps: [MarkedEdit]) -> Text {
-  steps
-    .map(step => match step {
-      :roll(pins) => "roll {typed_unsplit(pins)}"
-      :change(roll, pins) => "change {roll} {typed_mark(pins)}"
-      :insert(roll, pins) => "insert {roll} {typed_mark(pins)}"
-      :remove(roll) => "remove {roll}"
-    })
-    .join("; ")
+// No word in PINS... stands for this count. No possible roll is like that.
+pub data NoWord { count: Int }
+
+// The line that a scorekeeper would type for a correction.
+pub fn line_for(correction: Correction) -> Text fails NoWord {
+  match correction {
+    :in_pins(_) => panic("the command's edits by roll are always in marks")
+    :in_marks(steps) => steps.map(roll_command).join("; ")
+    :by_frame(steps) => steps.map(frame_command).join("; ")
+  }
 }
 
-pub fn typed_by_frame(steps: [FrameEdit]) -> Text {
-  steps
-    .map(step => match step {
-      :change(frame, marks) => "change frame {frame} {marks.map(typed_unsplit).join(" ")}"
-      :insert(frame, marks) => "insert frame {frame} {marks.map(typed_unsplit).join(" ")}"
-      :remove(frame) => "remove frame {frame}"
-    })
-    .join("; ")
+fn roll_command(step: MarkedEdit) -> Text fails NoWord {
+  match step {
+    :roll(pins) => "roll {pins_word(pins)}"
+    :change(roll, pins) => "change {roll} {mark_or_number(pins)}"
+    :insert(roll, pins) => "insert {roll} {mark_or_number(pins)}"
+    :remove(roll) => "remove {roll}"
+  }
 }
 
-fn typed_mark(mark: Mark) -> Text {
+fn frame_command(step: FrameEdit) -> Text fails NoWord {
+  match step {
+    :change(frame, marks) => "change frame {frame} {marks.map(pins_word).join(" ")}"
+    :insert(frame, marks) => "insert frame {frame} {marks.map(pins_word).join(" ")}"
+    :remove(frame) => "remove frame {frame}"
+  }
+}
+
+// The word for one roll in PINS..., where it takes a + to keep 11 from being two rolls.
+fn pins_word(mark: Mark) -> Text fails NoWord {
+  match mark {
+    :strike | :spare | :pins(0..=10) => mark_or_number(mark)
+    :pins(count) if count > 10 and not "{count}".has('0') => "+{count}"
+    :pins(count) => fail NoWord { count }
+  }
+}
+
+fn mark_or_number(mark: Mark) -> Text {
   match mark {
     :pins(count) => "{count}"
     :strike => "X"
     :spare => "/"
-  }
-}
-
-// Whether a mark can't be typed where a word may hold several rolls. No possible roll is like that.
-pub fn needs_stray_zero(mark: Mark) -> Bool {
-  word = typed_unsplit(mark)
-  word.has('0') and not ["0", "10"].has(word)
-}
-
-// Where a word may hold several rolls, it takes a + or a 0 to keep 11 or -1 from being split.
-fn typed_unsplit(mark: Mark) -> Text {
-  match mark {
-    :pins(count) if count > 10 => "+{count}"
-    :pins(count) if count < 0 => "{count}".replace("-", "-0")
-    else => typed_mark(mark)
   }
 }
