@@ -13,7 +13,6 @@ spec fn characters(word: [u8]) -> [List<u8>] { word.map(character => [character]
 spec fn is_spaced_out(closed: [u8], spaced: [u8], at: Int) -> Bool {
   words = closed.word_list()
   is_among_pins(words, at)
-    and grammar.is_readable(words[at])
     and grammar.is_several_rolls(words[at])
     and spaced.word_list() == words[..at] + characters(words[at]) + words[at + 1..]
 }
@@ -71,7 +70,7 @@ proof fn a_spaced_command_is_the_same(closed: [u8], spaced: [u8], at: Int) {
 }
 
 proof fn spaced_words_are_the_same(front: [List<u8>], word: [u8], back: [List<u8>]) {
-  require grammar.is_readable(word), grammar.is_several_rolls(word)
+  require grammar.is_several_rolls(word)
   claim grammar.are_rolls(front + [word] + back)
     == grammar.are_rolls(front + characters(word) + back)
   claim grammar.marks(front + [word] + back) == grammar.marks(front + characters(word) + back)
@@ -111,10 +110,14 @@ proof fn marks_join(front: [List<u8>], back: [List<u8>]) {
   claim grammar.marks(front + back) == grammar.marks(front) + grammar.marks(back)
 }
 
-// However a number of pins that a roll could have is written, it's never split into other rolls.
-pub proof fn a_possible_count_is_one_roll(word: [u8]) {
+// A number of pins that a roll could have is never split into other rolls. It's refused if it has a
+// stray 0, as `07` does, and is otherwise just that roll.
+pub proof fn a_possible_count_is_one_roll_or_refused(word: [u8]) {
   require grammar.is_number(word), 0 <= grammar.number(word) <= 10
-  claim grammar.word_marks(word) is [:pins(count)] and count == grammar.number(word)
+  claim grammar.is_readable(word) == not grammar.has_stray_zero(word)
+  claim if grammar.is_readable(word) {
+    grammar.word_marks(word) is [:pins(count)] and count == grammar.number(word)
+  }
 }
 
 spec fn is_mark_character(character: u8) -> Bool { character is 'X' | 'x' | '/' | '-' | '1'..='9' }
@@ -124,7 +127,9 @@ spec fn is_mark_character(character: u8) -> Bool { character is 'X' | 'x' | '/' 
 pub proof fn closed_up_marks_are_read_as_written(word: [u8]) {
   require word.size > 0, every character in word { is_mark_character(character) }
   claim grammar.is_readable(word) == (word is not ['1'..='9', '-', '1'..='9'])
-  claim grammar.word_marks(word) == word.map(character => grammar.mark([character]))
+  claim if grammar.is_readable(word) {
+    grammar.word_marks(word) == word.map(character => grammar.mark([character]))
+  }
 }
 
 // No roll that was written is lost, and none is made up.

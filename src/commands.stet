@@ -76,7 +76,7 @@ fn parse_roll_command(words: [[u8]]) -> List<MarkedEdit> fails Unreadable {
 
   name = words.first() else return []
   number = words.get(1)?.to_int()
-  one_roll = if words.size == 3 { parse_mark(words[2]) } else { none }
+  one_roll = if words.size == 3 { parse_mark_or_number(words[2]) } else { none }
   match (name.utf8(), number, one_roll) {
     (some("roll"), _, _) => parse_marks(words[1..], :bad_roll).map(mark => MarkedEdit.roll(mark))
     (some("change"), some(roll), some(mark)) => [:change(roll, mark)]
@@ -89,8 +89,8 @@ fn parse_roll_command(words: [[u8]]) -> List<MarkedEdit> fails Unreadable {
   }
 }
 
-// Returns a mark for each roll in these words, any of which may hold several. It fails with
-// the command's `usage` if there are no words, or at one that has no better reason to be refused.
+// Returns a mark for each roll in a command's `PINS...`. It fails with the command's `usage` if
+// there are no words, or at one that has no better reason to be refused.
 fn parse_marks(words: [[u8]], usage: Unreadable) -> List<Mark> fails Unreadable {
   claim succeeds == (words.size > 0 and grammar.are_rolls(words))
   claim if succeeds { result == grammar.marks(words) }
@@ -99,36 +99,40 @@ fn parse_marks(words: [[u8]], usage: Unreadable) -> List<Mark> fails Unreadable 
   if words.is_empty() { fail usage }
   var marks = List<Mark>()
   for index, word in words {
-    spec earlier = grammar.marks(words[..index])
+    invariant grammar.are_rolls(words[..index]) and marks == grammar.marks(words[..index])
 
-    invariant grammar.are_rolls(words[..index]) and marks == earlier
-
-    // Nothing tells whether `05` is one roll or two, or whether the dash in `7-2` is a miss.
-    if word.has('0') and word != "0" and word != "10" { fail :stray_zero }
-    if word is ['1'..='9', '-', '1'..='9'] { fail :unclear_dash }
-    if is_closed_up(word) {
-      for at in 0..word.size {
-        invariant marks == earlier + grammar.word_marks(word)[..at]
-
-        marks.push(parse_mark(word[at..at + 1]) else fail usage)
-      }
-    } else {
-      marks.push(parse_mark(word) else fail usage)
-    }
+    add_word(edit marks, word, usage)
   }
 
   marks
 }
 
-// Whether a word is several rolls, with a character for each.
-fn is_closed_up(word: [u8]) -> Bool {
-  claim result == grammar.is_several_rolls(word)
+// Adds the marks of one word in `PINS...`. All the rules for such a word are here.
+fn add_word(edit marks: List<Mark>, word: [u8], usage: Unreadable) fails Unreadable {
+  claim succeeds == grammar.is_readable(word)
+  claim if succeeds { marks == old marks + grammar.word_marks(word) }
+  claim if fails problem { problem == grammar.word_problem(word, usage) }
 
-  word.size >= 2 and word.all(byte => byte is 'X' | 'x' | '/' | '-' | '1'..='9')
+  // Nothing tells whether `05` is one roll or two, or whether the dash in `7-2` is a miss.
+  if word.has('0') and word != "0" and word != "10" { fail :stray_zero }
+  if word is ['1'..='9', '-', '1'..='9'] { fail :unclear_dash }
+
+  if word.size >= 2 and word.all(byte => byte is 'X' | 'x' | '/' | '-' | '1'..='9') {
+    // Closed-up marks are a roll each, even if they look like a number, as `81` does.
+    for at in 0..word.size {
+      invariant marks == old marks + grammar.word_marks(word)[..at]
+
+      marks.push(parse_mark_or_number(word[at..at + 1]) else fail usage)
+    }
+  } else {
+    // Any other word has to be one roll: a lone mark or digit, `10`, or a number with a `+`.
+    marks.push(parse_mark_or_number(word) else fail usage)
+  }
 }
 
-fn parse_mark(word: [u8]) -> Mark? {
-  claim (result is not none) == grammar.is_pins(word)
+// Reads a whole word as one roll, so here `81` is eighty-one pins.
+fn parse_mark_or_number(word: [u8]) -> Mark? {
+  claim (result is not none) == grammar.is_mark_or_number(word)
   claim if result is some(mark) { mark == grammar.mark(word) }
 
   match word {

@@ -59,7 +59,8 @@ pub spec fn frame_edit(words: [List<u8>]) -> FrameEdit fails Unreadable {
 pub spec fn roll_edits(words: [List<u8>]) -> [MarkedEdit] fails Unreadable {
   name = words.first() else return []
   operands = words[1..]
-  is_roll_and_pins = operands.size == 2 and is_number(operands[0]) and is_pins(operands[1])
+  is_roll_and_pins =
+    operands.size == 2 and is_number(operands[0]) and is_mark_or_number(operands[1])
   if name == "roll" {
     if operands.size == 0 { fail :bad_roll }
     if not are_rolls(operands) { fail first_problem(operands, :bad_roll) }
@@ -83,28 +84,10 @@ pub spec fn are_rolls(words: [List<u8>]) -> Bool {
   every word in words { is_readable(word) }
 }
 
-pub spec fn is_readable(word: [u8]) -> Bool {
-  (is_pins(word) or is_several_rolls(word))
-    and not has_stray_zero(word)
-    and not has_unclear_dash(word)
-}
-
-// The first unreadable word gives the reason, which is the command's `usage` unless it has its own.
+// The first unreadable word gives the reason.
 pub spec fn first_problem(words: [List<u8>], usage: Unreadable) -> Unreadable {
   word = words.first() else return usage
-  if is_readable(word) { return first_problem(words[1..], usage) }
-  if has_stray_zero(word) { return :stray_zero }
-  if has_unclear_dash(word) { :unclear_dash } else { usage }
-}
-
-// In a word like `05`, the 0 could be a miss, or could be part of a number.
-pub spec fn has_stray_zero(word: [u8]) -> Bool {
-  not (word == "0" or word == "10") and any character in word { character == '0' }
-}
-
-// In a word like `7-2`, the dash could be a miss, or could just come between two balls.
-pub spec fn has_unclear_dash(word: [u8]) -> Bool {
-  word.size == 3 and '1' <= word[0] <= '9' and word[1] == '-' and '1' <= word[2] <= '9'
+  if is_readable(word) { first_problem(words[1..], usage) } else { word_problem(word, usage) }
 }
 
 pub spec fn marks(words: [List<u8>]) -> [Mark] {
@@ -122,17 +105,46 @@ pub proof fn words_fit_in_their_command(command: [u8]) {
   claim bytes_in(command.word_list()) <= command.size
 }
 
-pub spec fn word_marks(word: [u8]) -> [Mark] {
-  if is_several_rolls(word) { word.map(character => mark([character])) } else { [mark(word)] }
+// The rules for one word of `PINS...` begin here. It's one roll, or several, or else it's refused.
+pub spec fn is_readable(word: [u8]) -> Bool { is_one_roll(word) or is_several_rolls(word) }
+
+// A lone mark or digit, `10`, or a number like `+7`.
+spec fn is_one_roll(word: [u8]) -> Bool {
+  (word.size == 1 or word == "10" or word.first() == '+')
+    and is_mark_or_number(word)
+    and not has_stray_zero(word)
 }
 
 // Each character is a roll, even if the word looks like a number, as `81` and `-581` do.
 pub spec fn is_several_rolls(word: [u8]) -> Bool {
-  word.size >= 2 and every character in word { character != '0' and is_pins([character]) }
+  word.size >= 2
+    and (every character in word { character != '0' and is_mark_or_number([character]) })
+    and not has_unclear_dash(word)
 }
 
-// Whether a word is one roll.
-pub spec fn is_pins(word: [u8]) -> Bool {
+// In a word like `05`, the 0 could be a miss, or could be part of a number.
+pub spec fn has_stray_zero(word: [u8]) -> Bool {
+  not (word == "0" or word == "10") and any character in word { character == '0' }
+}
+
+// In a word like `7-2`, the dash could be a miss, or could just come between two balls.
+spec fn has_unclear_dash(word: [u8]) -> Bool {
+  word.size == 3 and '1' <= word[0] <= '9' and word[1] == '-' and '1' <= word[2] <= '9'
+}
+
+// The rolls of a word that's readable.
+pub spec fn word_marks(word: [u8]) -> [Mark] {
+  if is_several_rolls(word) { word.map(character => mark([character])) } else { [mark(word)] }
+}
+
+// Why a word isn't readable, which is the command's `usage` unless it has a reason of its own.
+pub spec fn word_problem(word: [u8], usage: Unreadable) -> Unreadable {
+  if has_stray_zero(word) { return :stray_zero }
+  if has_unclear_dash(word) { :unclear_dash } else { usage }
+}
+
+// Whether a word can be the one `PINS` of a change or an insert by roll, where any number will do.
+pub spec fn is_mark_or_number(word: [u8]) -> Bool {
   word == "X" or word == "x" or word == "/" or word == "-" or is_number(word)
 }
 
