@@ -22,11 +22,11 @@ spec fn is_spaced_out(closed: [u8], spaced: [u8], at: Int) -> Bool {
 pub proof fn spaces_between_rolls_change_nothing(closed: [u8], spaced: [u8], at: Int) {
   require closed.size <= Size.max_items(), spaced.size <= Size.max_items()
   require are_alike(closed.parts(';'), spaced.parts(';'), at)
-  claim if grammar.line_edits(closed) returns steps {
-    grammar.line_edits(spaced) returns same and same == steps
+  claim if grammar.line_request(closed) returns request {
+    grammar.line_request(spaced) returns same and same == request
   }
 
-  claim if grammar.line_edits(closed) fails problem { grammar.line_edits(spaced) fails problem }
+  claim if grammar.line_request(closed) fails problem { grammar.line_request(spaced) fails problem }
 
   alike_commands_join_alike(closed.parts(';'), spaced.parts(';'), at)
 }

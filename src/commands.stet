@@ -16,36 +16,53 @@ pub table Unreadable | message: Str {
   mixed              | "commands by frame and by roll can't be mixed in one line"
 }
 
-// The edits that a line asks for. A line that's been read never has both kinds.
-pub data Edits { by_roll: List<MarkedEdit> = [], by_frame: List<FrameEdit> = [] }
+// What a line asks for. It's blank if it has no commands.
+pub type Request = blank | by_roll(List<MarkedEdit>) | by_frame(List<FrameEdit>)
 
-// Returns the edits on a line, whose commands are separated by semicolons. A blank line has none.
-// Whether the numbers and marks make sense is for the library to say.
-pub fn parse(line: [u8]) -> Edits fails Unreadable {
-  claim if succeeds { result.by_roll == grammar.line_edits(line).by_roll }
-  claim if succeeds { result.by_frame == grammar.line_edits(line).by_frame }
-  claim if fails problem { grammar.line_edits(line) fails problem }
+// Reads a line, whose commands are separated by semicolons. Whether the numbers and marks make
+// sense is for the library to say.
+pub fn parse(line: [u8]) -> Request fails Unreadable {
+  claim if succeeds {
+    grammar.line_request(line) returns wanted and is_same(result, wanted)
+  }
 
-  var steps = Edits {}
+  claim if fails problem { grammar.line_request(line) fails problem }
+
+  // Every command is read before the kinds are compared, since an unreadable one is the first
+  // reason.
+  var by_roll = List<MarkedEdit>(), by_frame = List<FrameEdit>()
   for command in line.split(';') {
     spec whole = grammar.joined_edits(line.parts(';'))
     spec rest = grammar.joined_edits(_rest.remaining())
 
-    invariant if rest succeeds { whole.by_roll == steps.by_roll + rest.by_roll }
-    invariant if rest succeeds { whole.by_frame == steps.by_frame + rest.by_frame }
+    invariant if rest succeeds { whole.by_roll == by_roll + rest.by_roll }
+    invariant if rest succeeds { whole.by_frame == by_frame + rest.by_frame }
     invariant if rest fails problem { whole fails problem }
 
     words = command.words().list()
     proof grammar.words_fit_in_their_command(command)
     if parse_frame_command(words) is some(step) {
-      steps.by_frame.push(step)
+      by_frame.push(step)
     } else {
-      steps.by_roll.append(parse_roll_command(words))
+      by_roll.append(parse_roll_command(words))
     }
   }
 
-  if not steps.by_roll.is_empty() and not steps.by_frame.is_empty() { fail :mixed }
-  steps
+  match (by_roll.size, by_frame.size) {
+    (0, 0) => :blank
+    (_, 0) => :by_roll(by_roll)
+    (0, _) => :by_frame(by_frame)
+    else => fail :mixed
+  }
+}
+
+// The grammar has a type of its own, since its lists have no size limit.
+spec fn is_same(request: Request, wanted: grammar.Request) -> Bool {
+  match request {
+    :blank => wanted is :blank
+    :by_roll(steps) => wanted is :by_roll(same) and same == steps
+    :by_frame(steps) => wanted is :by_frame(same) and same == steps
+  }
 }
 
 // Returns none for any command but a change, insert or remove of a frame.

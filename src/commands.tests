@@ -1,30 +1,30 @@
 import ./typist
 
 test "each command is read as its edit" {
-  expect parse("roll 10 7").by_roll == [:roll(:pins(10)), :roll(:pins(7))]
-  expect parse("change 2 6").by_roll == [:change(2, :pins(6))]
-  expect parse("insert 2 6").by_roll == [:insert(2, :pins(6))]
-  expect parse("remove 2").by_roll == [:remove(2)]
+  expect parse("roll 10 7") == :by_roll([:roll(:pins(10)), :roll(:pins(7))])
+  expect parse("change 2 6") == :by_roll([:change(2, :pins(6))])
+  expect parse("insert 2 6") == :by_roll([:insert(2, :pins(6))])
+  expect parse("remove 2") == :by_roll([:remove(2)])
 }
 
 test "semicolons join commands, and spacing doesn't matter" {
-  expect parse("  change\t1  7;insert 2 3 ; ").by_roll
-    == [:change(1, :pins(7)), :insert(2, :pins(3))]
-  expect parse(each("", "  ", ";")) == Edits {}
+  expect parse("  change\t1  7;insert 2 3 ; ")
+    == :by_roll([:change(1, :pins(7)), :insert(2, :pins(3))])
+  expect parse(each("", "  ", ";")) == :blank
 }
 
 test "outside the PINS... of a command, a number may have a sign or leading zeros" {
   (word, number) = each(("+5", 5), ("007", 7), ("-0", 0), ("-01", -1), ("+10", 10), ("70", 70))
-  expect parse("change {word} {word}; insert {word} {word}; remove {word}").by_roll
-    == [:change(number, :pins(number)), :insert(number, :pins(number)), :remove(number)]
-  expect parse("change frame {word} X; insert frame {word} X; remove frame {word}").by_frame
-    == [:change(number, [:strike]), :insert(number, [:strike]), :remove(number)]
+  expect parse("change {word} {word}; insert {word} {word}; remove {word}")
+    == :by_roll([:change(number, :pins(number)), :insert(number, :pins(number)), :remove(number)])
+  expect parse("change frame {word} X; insert frame {word} X; remove frame {word}")
+    == :by_frame([:change(number, [:strike]), :insert(number, [:strike]), :remove(number)])
 }
 
 test "a mark may replace pins, but not a roll's number" {
-  expect parse("roll X x / -").by_roll
-    == [:roll(:strike), :roll(:strike), :roll(:spare), :roll(:pins(0))]
-  expect parse("change 1 X; insert 2 /").by_roll == [:change(1, :strike), :insert(2, :spare)]
+  expect parse("roll X x / -")
+    == :by_roll([:roll(:strike), :roll(:strike), :roll(:spare), :roll(:pins(0))])
+  expect parse("change 1 X; insert 2 /") == :by_roll([:change(1, :strike), :insert(2, :spare)])
 
   mark = each("X", "/", "-")
   expect parse("change {mark} 1") fails :bad_change
@@ -35,14 +35,14 @@ test "a mark may replace pins, but not a roll's number" {
 test "one word may hold several rolls, and needn't follow the frames" {
   expect parse(each("roll X 7/ 81", "roll X7/81", "roll x7 /8 1")) == parse("roll X 7 / 8 1")
   expect parse("roll 11 9- -- --1 -/ -5-") == parse("roll 1 1 9 - - - - - 1 - / - 5 -")
-  expect parse("roll {"9".repeat(20)}").by_roll == List.filled(20, MarkedEdit.roll(:pins(9)))
-  expect parse("change frame 11 X7/; insert frame 12 81").by_frame
-    == [:change(11, [:strike, :pins(7), :spare]), :insert(12, [:pins(8), :pins(1)])]
+  expect parse("roll {"9".repeat(20)}") == :by_roll(List.filled(20, MarkedEdit.roll(:pins(9))))
+  expect parse("change frame 11 X7/; insert frame 12 81")
+    == :by_frame([:change(11, [:strike, :pins(7), :spare]), :insert(12, [:pins(8), :pins(1)])])
 }
 
 test "0, 10 and a number with a plus are one roll each, and no other word may have a plus" {
   (word, pins) = each(("0", 0), ("10", 10), ("+5", 5), ("+11", 11))
-  expect parse("roll {word}").by_roll == [:roll(:pins(pins))]
+  expect parse("roll {word}") == :by_roll([:roll(:pins(pins))])
   expect parse("roll {each("++", "+", "+-1", "+7/", "7+1", "1e1", "7/q")}") fails :bad_roll
 }
 
@@ -74,8 +74,8 @@ test "a dash between two digits is unclear, unless the word goes on" {
 }
 
 test "a change or insert by roll takes one roll, and a roll's number is never split" {
-  expect parse("change 11 11; insert 12 -5; remove 21").by_roll
-    == [:change(11, :pins(11)), :insert(12, :pins(-5)), :remove(21)]
+  expect parse("change 11 11; insert 12 -5; remove 21")
+    == :by_roll([:change(11, :pins(11)), :insert(12, :pins(-5)), :remove(21)])
 
   word = each("7/", "XX", "--", "7-2", "99999999999999999999")
   expect parse("change 1 {word}") fails :bad_change
@@ -119,7 +119,8 @@ fn can_be_typed(step: MarkedEdit) -> Bool {
 
 test "any edits that can be typed are read back" (drawn: List<MarkedEdit>) {
   steps = drawn.filter(can_be_typed)
-  expect parse(typist.line_for(:in_marks(steps))) == Edits { by_roll: steps }
+  expect parse(typist.line_for(:in_marks(steps)))
+    == if steps.is_empty() { Request.blank } else { :by_roll(steps) }
 }
 
 test "a count that has no word can't be forced in with a sign and a 0, among any edits" (
@@ -136,7 +137,7 @@ test "a count that has no word can't be forced in with a sign and a 0, among any
 
 test "each frame command is read as its edit" {
   expect parse("change frame 2 7 /; insert  frame 3 X;; remove frame 4;")
-    == Edits { by_frame: [:change(2, [:pins(7), :spare]), :insert(3, [:strike]), :remove(4)] }
+    == :by_frame([:change(2, [:pins(7), :spare]), :insert(3, [:strike]), :remove(4)])
 }
 
 test "a frame command needs a frame's number, and pins unless it's a remove" {

@@ -4,15 +4,19 @@
 import ../bowling { FrameEdit, Mark, MarkedEdit }
 import ./commands { Unreadable }
 
-pub spec data Edits { by_roll: List<MarkedEdit>, by_frame: List<FrameEdit> }
+pub spec type Request = blank | by_roll(List<MarkedEdit>) | by_frame(List<FrameEdit>)
 
-// The edits of each command in turn. The first command that can't be read fails the whole line, and
-// after that, so does having both kinds.
-pub spec fn line_edits(line: [u8]) -> Edits fails Unreadable {
+// What a line asks for. The first command that can't be read fails the whole line, and after that,
+// so does having both kinds.
+pub spec fn line_request(line: [u8]) -> Request fails Unreadable {
   steps = joined_edits(line.parts(';'))
   if steps.by_roll.size > 0 and steps.by_frame.size > 0 { fail :mixed }
-  steps
+  if steps.by_roll.size > 0 { return :by_roll(steps.by_roll) }
+  if steps.by_frame.size > 0 { :by_frame(steps.by_frame) } else { :blank }
 }
+
+// The edits of some commands in turn, which may be of both kinds.
+pub spec data Edits { by_roll: List<MarkedEdit>, by_frame: List<FrameEdit> }
 
 pub spec fn joined_edits(parts: [List<u8>]) -> Edits fails Unreadable {
   require every part in parts { part.size <= Size.max_items() }

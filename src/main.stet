@@ -53,86 +53,83 @@ Options is cli.Cli
 
 type Refused { reason: Text }
 
-// Whether the rolls or frames that some edits name are there, and the result is a possible game.
-spec fn is_acceptable(steps: grammar.Edits, rolls: [Int], frames: [Frame]) -> Bool {
-  if steps.by_frame.is_empty() {
-    edits.after_edits(notation.as_marks(rolls), steps.by_roll) is some(marks)
+// Whether the rolls or frames that a request names are there, and the result is a possible game.
+spec fn is_acceptable(request: grammar.Request, rolls: [Int], frames: [Frame]) -> Bool {
+  match request {
+    :blank => true
+    :by_roll(steps) => edits.after_edits(notation.as_marks(rolls), steps) is some(marks)
       and rulebook.is_possible_as_marked(marks)
-  } else {
-    by_frame.after_edits(frames, steps.by_frame) is some(wanted)
-      and rulebook.are_good_frames(wanted)
+    :by_frame(steps) =>
+      by_frame.after_edits(frames, steps) is some(wanted) and rulebook.are_good_frames(wanted)
   }
 }
 
-// Whether `later` has just the rolls that these edits ask for.
-spec fn is_outcome(later: [Int], steps: grammar.Edits, rolls: [Int], frames: [Frame]) -> Bool {
-  if steps.by_frame.is_empty() {
-    edits.after_edits(notation.as_marks(rolls), steps.by_roll) is some(marks)
+// Whether `later` has just the rolls that a request asks for.
+spec fn is_outcome(later: [Int], request: grammar.Request, rolls: [Int], frames: [Frame]) -> Bool {
+  match request {
+    :blank => later == rolls
+    :by_roll(steps) => edits.after_edits(notation.as_marks(rolls), steps) is some(marks)
       and later == rulebook.pins_of(marks)
-  } else {
-    by_frame.after_edits(frames, steps.by_frame) is some(wanted)
-      and rulebook.has_frames(later, wanted)
+    :by_frame(steps) =>
+      by_frame.after_edits(frames, steps) is some(wanted) and rulebook.has_frames(later, wanted)
   }
 }
 
 // Makes a line's edits, and returns what to print.
 fn respond(edit game: Game, line: [u8]) -> Text fails Refused {
   spec frames = (old game).frames()
+  spec asked = grammar.line_request(line)
 
   claim never panics
 
   // Every line that asks for a possible game is accepted, and gets just that game.
-  claim succeeds
-    == (grammar.line_edits(line) returns steps and is_acceptable(steps, old game.rolls, frames))
-  claim if succeeds {
-    is_outcome(game.rolls, grammar.line_edits(line), old game.rolls, frames)
-  }
+  claim succeeds == (asked returns wanted and is_acceptable(wanted, old game.rolls, frames))
+  claim if succeeds { is_outcome(game.rolls, asked, old game.rolls, frames) }
 
   // The sheet is of the game as it now is, and only a line with no commands goes without one. It
   // lists the changed frames if the line has any change, insert or remove.
   claim if succeeds {
-    steps = grammar.line_edits(line)
-    is_correction = steps.by_frame.size > 0 or any step in steps.by_roll { step is not :roll(_) }
-    result
-      == if is_correction {
-        "{sheet.render(game, game.frames_changed_since(old game))}\n"
-      } else if steps.by_roll.is_empty() {
-        ""
-      } else {
-        "{sheet.render(game)}\n"
-      }
+    result == match asked {
+      :blank => ""
+      :by_roll(steps) if (every step in steps { step is :roll(_) }) => "{sheet.render(game)}\n"
+      :by_roll(_) | :by_frame(_) => "{sheet.render(game, game.frames_changed_since(old game))}\n"
+    }
   }
 
   // A line that's refused changes nothing, and is told what's really wrong with it.
   claim if fails { identical(game, old game) }
-  claim if fails refused and grammar.line_edits(line) fails problem {
-    refused.reason == problem.message
-  }
-
-  claim if fails refused and grammar.line_edits(line) returns steps and steps.by_frame.is_empty() {
+  claim if fails refused and asked fails problem { refused.reason == problem.message }
+  claim if fails refused and asked returns :by_roll(steps) {
     any refusal: bowling.MarkedRefusal {
-      bowling.is_true_marked_refusal(refusal, game.rolls, steps.by_roll)
+      bowling.is_true_marked_refusal(refusal, game.rolls, steps)
         and refused.reason == refusal.text()
     }
   }
 
-  claim if fails refused and grammar.line_edits(line) returns steps and steps.by_frame.size > 0 {
+  claim if fails refused and asked returns :by_frame(steps) {
     any refusal: bowling.FrameRefusal {
-      by_frame.is_true_refusal(refusal, frames, steps.by_frame) and refused.reason == refusal.text()
+      by_frame.is_true_refusal(refusal, frames, steps) and refused.reason == refusal.text()
     }
   }
 
-  steps = commands.parse(line) catch e { fail Refused { reason: e.message } }
+  request = commands.parse(line) catch e { fail Refused { reason: e.message } }
   earlier = game
-  if steps.by_frame.is_empty() {
-    if steps.by_roll.is_empty() { return "" }
-    game.apply_marked(steps.by_roll) catch e { fail Refused { reason: e.text() } }
-    if steps.by_roll.all(step => step is :roll(_)) { return "{sheet.render(game)}\n" }
-  } else {
-    game.apply_frames(steps.by_frame) catch e { fail Refused { reason: e.text() } }
+  match request {
+    :blank => {}
+    :by_roll(steps) => game.apply_marked(steps) catch e { fail Refused { reason: e.text() } }
+    :by_frame(steps) => game.apply_frames(steps) catch e { fail Refused { reason: e.text() } }
   }
 
-  "{sheet.render(game, game.frames_changed_since(earlier))}\n"
+  sheet_after(request, earlier, game)
+}
+
+// Returns the sheet, if any, for a request that has turned `earlier` into `game`.
+fn sheet_after(request: commands.Request, earlier: Game, game: Game) -> Text {
+  match request {
+    :blank => ""
+    :by_roll(steps) if steps.all(step => step is :roll(_)) => "{sheet.render(game)}\n"
+    :by_roll(_) | :by_frame(_) => "{sheet.render(game, game.frames_changed_since(earlier))}\n"
+  }
 }
 
 fn report(exit_code: u8, message: Str) -> u8 {
