@@ -6,21 +6,21 @@ pub module
 must not panic
 
 import ./src/by_frame
-import ./src/edits
+import ./src/by_roll
 import ./src/lane
 import ./src/notation
 import ./src/rulebook
 import ./src/scoring
 
-pub type Edit = edits.Edit<Int>
-pub type MarkedEdit = edits.Edit<Mark>
+pub type Edit = by_roll.Edit<Int>
+pub type MarkedEdit = by_roll.Edit<Mark>
 pub type FrameEdit = by_frame.FrameEdit
 pub type Mark = notation.Mark
 pub type Frame = scoring.Frame
 pub type Score = scoring.Score
 pub type Turn = lane.Turn
 pub type Impossible = lane.Impossible
-pub type NoSuchRoll = edits.NoSuchRoll
+pub type NoSuchRoll = by_roll.NoSuchRoll
 pub type MisplacedMark = notation.MisplacedMark
 pub type FrameRefusal = by_frame.FrameRefusal
 pub type Fault = by_frame.Fault
@@ -40,9 +40,9 @@ Refusal is Shown {
 // Whether `refusal` says what's really wrong with making these edits to these rolls.
 pub spec fn is_true_refusal(refusal: Refusal, rolls: [Int], steps: [Edit]) -> Bool {
   match refusal {
-    :no_such_roll(reason) => edits.is_true_reason(reason, rolls, steps)
+    :no_such_roll(reason) => by_roll.is_true_reason(reason, rolls, steps)
     :impossible(reason) =>
-      edits.after_edits(rolls, steps) is some(wanted) and lane.is_true_reason(reason, wanted)
+      by_roll.after_edits(rolls, steps) is some(wanted) and lane.is_true_reason(reason, wanted)
   }
 }
 
@@ -67,9 +67,9 @@ pub spec fn is_true_marked_refusal(
   rolls: [Int],
   steps: [MarkedEdit],
 ) -> Bool {
-  wanted = edits.after_edits(notation.as_marks(rolls), steps)
+  wanted = by_roll.after_edits(notation.as_marks(rolls), steps)
   match refusal {
-    :no_such_roll(reason) => edits.is_true_reason(reason, notation.as_marks(rolls), steps)
+    :no_such_roll(reason) => by_roll.is_true_reason(reason, notation.as_marks(rolls), steps)
     :impossible(reason) => wanted is some(marks) and notation.is_impossible(reason, marks)
     :misplaced(reason) => wanted is some(marks) and notation.is_misplaced(reason, marks)
   }
@@ -100,7 +100,7 @@ pub fn Game.of(rolls: [Int]) -> Game fails Impossible {
 // Enters the next roll, or corrects an earlier one. Later rolls keep their order, and fall into
 // whichever frames the rules now put them in.
 pub fn Game.apply(edit self, step: Edit) fails Refusal {
-  spec wanted = edits.after_edit(old @rolls, step)
+  spec wanted = by_roll.after_edits(old @rolls, [step])
 
   claim succeeds == (wanted is some(rolls) and rulebook.is_possible(rolls))
   claim if succeeds { wanted is some(rolls) and @rolls == rolls }
@@ -113,15 +113,14 @@ pub fn Game.apply(edit self, step: Edit) fails Refusal {
 // Makes several edits as one, so that only the game at the end of them has to be possible. Each
 // edit numbers the rolls as the one before it left them.
 pub fn Game.apply_all(edit self, steps: [Edit]) fails Refusal {
-  spec wanted = edits.after_edits(old @rolls, steps)
+  spec wanted = by_roll.after_edits(old @rolls, steps)
 
   claim succeeds == (wanted is some(rolls) and rulebook.is_possible(rolls))
   claim if succeeds { wanted is some(rolls) and @rolls == rolls }
   claim if fails { identical(self, old self) }
   claim if fails refusal { is_true_refusal(refusal, old @rolls, steps) }
 
-  // A game that has too many rolls goes wrong no later than the one after the most it could have.
-  draft = edits.edited(@rolls, steps, limit: lane.most_rolls + 1) catch e { fail :no_such_roll(e) }
+  draft = by_roll.drafted(@rolls, steps) catch e { fail :no_such_roll(e) }
   proof lane.later_rolls_change_no_reason(draft, wanted else [])
   self = Game.of(draft) catch e { fail :impossible(e) }
 }
@@ -129,7 +128,7 @@ pub fn Game.apply_all(edit self, steps: [Edit]) fails Refusal {
 // Does what `apply_all` does, with marks for pins. A mark is judged where it lands in the game that
 // all the edits leave, and from then on it's just its pins.
 pub fn Game.apply_marked(edit self, steps: [MarkedEdit]) fails MarkedRefusal {
-  spec wanted = edits.after_edits(notation.as_marks(old @rolls), steps)
+  spec wanted = by_roll.after_edits(notation.as_marks(old @rolls), steps)
 
   claim succeeds == (wanted is some(marks) and rulebook.is_possible_as_marked(marks))
   claim if succeeds { wanted is some(marks) and @rolls == rulebook.pins_of(marks) }
@@ -137,7 +136,7 @@ pub fn Game.apply_marked(edit self, steps: [MarkedEdit]) fails MarkedRefusal {
   claim if fails refusal { is_true_marked_refusal(refusal, old @rolls, steps) }
 
   marks = @rolls.map(pins => Mark.pins(pins))
-  draft = edits.edited(marks, steps, limit: lane.most_rolls + 1) catch e { fail :no_such_roll(e) }
+  draft = by_roll.drafted(marks, steps) catch e { fail :no_such_roll(e) }
   proof notation.later_marks_change_no_reason(draft, wanted else [])
   @rolls = notation.rolls_for(draft) catch e {
     match e {

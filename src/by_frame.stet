@@ -1,7 +1,7 @@
 // Corrects a game a whole frame at a time. Each frame is judged by itself in its new place before
 // the frames are joined, so that no roll can slide from one into another.
-import ./edits { Edit }
 import ./lane { last_frame }
+import ./list_edits { ListEdit, NoSuchItem }
 import ./notation { Mark }
 import ./rulebook
 import ./scoring { Frame }
@@ -51,19 +51,18 @@ fn Fault.wording(self) -> Text {
   }
 }
 
-// What several edits mean, for claims: a list of frames is edited just as a list of rolls is. It's
-// none if an edit names a frame that isn't there.
+// What several edits mean, for claims. It's none if an edit names a frame that isn't there.
 pub spec fn after_edits(frames: [Frame], steps: [FrameEdit]) -> [List<Mark>]? {
-  edits.after_edits(frame_marks(frames), list_edits(steps))
+  list_edits.after_edits<[Mark]>(frame_marks(frames), as_list_edits(steps))
 }
 
 spec fn frame_marks(frames: [Frame]) -> [List<Mark>] {
   frames.map(frame => notation.as_marks(frame.rolls))
 }
 
-spec fn list_edits(steps: [FrameEdit]) -> [Edit<List<Mark>>] {
+spec fn as_list_edits(steps: [FrameEdit]) -> [ListEdit<[Mark]>] {
   steps.map(step => match step {
-    :change(frame, marks) => Edit.change(frame, marks)
+    :change(frame, marks) => ListEdit<[Mark]>.change(frame, marks)
     :insert(frame, marks) => :insert(frame, marks)
     :remove(frame) => :remove(frame)
   })
@@ -72,10 +71,10 @@ spec fn list_edits(steps: [FrameEdit]) -> [Edit<List<Mark>>] {
 // Whether `refusal` names the first missing frame, or else the first wrong one and its first fault.
 pub spec fn is_true_refusal(refusal: FrameRefusal, frames: [Frame], steps: [FrameEdit]) -> Bool {
   match refusal {
-    :no_such_frame(frame, count) => edits.is_true_reason(
-      edits.NoSuchRoll { roll: frame, count },
+    :no_such_frame(frame, count) => list_edits.is_true_reason<[Mark]>(
+      NoSuchItem { number: frame, count },
       frame_marks(frames),
-      list_edits(steps),
+      as_list_edits(steps),
     )
     :wrong_frame(frame, fault) => after_edits(frames, steps) is some(wanted)
       and 1 <= frame <= wanted.size
@@ -123,13 +122,16 @@ pub fn corrected(frames: [Frame], steps: [FrameEdit]) -> List<Int> fails FrameRe
 
   claim if fails refusal { is_true_refusal(refusal, frames, steps) }
 
+  bowled = frames.map(frame => frame.rolls.map(pins => Mark.pins(pins)))
+
   // A game that has too many frames goes wrong no later than the eleventh.
-  draft = edits.edited(
-    frames.map(frame => frame.rolls.map(pins => Mark.pins(pins))),
-    steps.map(step => step.as_list_edit()),
+  draft = list_edits.edited(
+    bowled.map(marks => marks[..]),
+    steps,
+    step => step.as_list_edit(),
     limit: last_frame + 1,
   ) catch e {
-    fail :no_such_frame(e.roll, e.count)
+    fail :no_such_frame(e.number, e.count)
   }
 
   var rolls = List<Int>()
@@ -153,7 +155,7 @@ pub fn corrected(frames: [Frame], steps: [FrameEdit]) -> List<Int> fails FrameRe
   rolls
 }
 
-fn FrameEdit.as_list_edit(self) -> Edit<List<Mark>> {
+fn FrameEdit.as_list_edit(self) -> ListEdit<[Mark]> {
   match self {
     :change(frame, marks) => :change(frame, marks)
     :insert(frame, marks) => :insert(frame, marks)

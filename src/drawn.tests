@@ -1,6 +1,6 @@
 // The games and corrections that tests draw at random.
 import ../bowling { FrameEdit, Mark, MarkedEdit, Refusal }
-import ./edits { Edit }
+import ./by_roll { Edit }
 import ./model
 
 pub type Pins = Int where 0 <= it <= 10

@@ -4,8 +4,8 @@ import io
 import system
 import ../bowling { Frame, Game }
 import ./by_frame
+import ./by_roll
 import ./commands
-import ./edits
 import ./grammar
 import ./notation
 import ./rulebook
@@ -57,7 +57,7 @@ type Refused { reason: Text }
 spec fn is_acceptable(request: grammar.Request, rolls: [Int], frames: [Frame]) -> Bool {
   match request {
     :blank => true
-    :by_roll(steps) => edits.after_edits(notation.as_marks(rolls), steps) is some(marks)
+    :by_roll(steps) => by_roll.after_edits(notation.as_marks(rolls), steps) is some(marks)
       and rulebook.is_possible_as_marked(marks)
     :by_frame(steps) =>
       by_frame.after_edits(frames, steps) is some(wanted) and rulebook.are_good_frames(wanted)
@@ -68,7 +68,7 @@ spec fn is_acceptable(request: grammar.Request, rolls: [Int], frames: [Frame]) -
 spec fn is_outcome(later: [Int], request: grammar.Request, rolls: [Int], frames: [Frame]) -> Bool {
   match request {
     :blank => later == rolls
-    :by_roll(steps) => edits.after_edits(notation.as_marks(rolls), steps) is some(marks)
+    :by_roll(steps) => by_roll.after_edits(notation.as_marks(rolls), steps) is some(marks)
       and later == rulebook.pins_of(marks)
     :by_frame(steps) =>
       by_frame.after_edits(frames, steps) is some(wanted) and rulebook.has_frames(later, wanted)

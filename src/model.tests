@@ -5,7 +5,7 @@ import ../bowling {
   Fault, FrameEdit, FrameRefusal, Edit, Frame, Mark, MarkedEdit, MarkedRefusal, MisplacedMark,
   NoSuchRoll, Refusal, Turn,
 }
-import ./edits
+import ./by_roll
 
 // A correction, in each form that the library takes.
 pub type Correction = in_pins(List<Edit>) | in_marks(List<MarkedEdit>) | by_frame(List<FrameEdit>)
@@ -217,7 +217,7 @@ fn spliced<T: Copy>(rolls: [T], roll: Int, removed: Int, added: [T]) -> List<T> 
   rolls[..roll - 1] + added + rolls[roll - 1 + removed..]
 }
 
-fn drafted<T: Copy>(rolls: [T], steps: [edits.Edit<T>]) -> List<T> fails Refusal {
+fn drafted<T: Copy>(rolls: [T], steps: [by_roll.Edit<T>]) -> List<T> fails Refusal {
   var draft = copy rolls
   for step in steps {
     draft = match step {
