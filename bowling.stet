@@ -19,61 +19,13 @@ pub type Mark = notation.Mark
 pub type Frame = scoring.Frame
 pub type Score = scoring.Score
 pub type Turn = lane.Turn
+pub type Refusal = by_roll.Refusal
+pub type MarkedRefusal = by_roll.MarkedRefusal
 pub type Impossible = lane.Impossible
 pub type NoSuchRoll = by_roll.NoSuchRoll
 pub type MisplacedMark = notation.MisplacedMark
 pub type FrameRefusal = by_frame.FrameRefusal
 pub type Fault = by_frame.Fault
-
-// Why an edit was refused. As text, it's a reason that a scorekeeper can read.
-pub type Refusal = no_such_roll(NoSuchRoll) | impossible(Impossible)
-
-Refusal is Shown {
-  fn text(self) -> Text {
-    match self {
-      :no_such_roll(reason) => reason.text()
-      :impossible(reason) => reason.text()
-    }
-  }
-}
-
-// Whether `refusal` says what's really wrong with making these edits to these rolls.
-pub spec fn is_true_refusal(refusal: Refusal, rolls: [Int], steps: [Edit]) -> Bool {
-  match refusal {
-    :no_such_roll(reason) => by_roll.is_true_reason(reason, rolls, steps)
-    :impossible(reason) =>
-      by_roll.after_edits(rolls, steps) is some(wanted) and lane.is_true_reason(reason, wanted)
-  }
-}
-
-// Why an edit in marks was refused, which has a reason for a scorekeeper too.
-pub type MarkedRefusal =
-  | no_such_roll(NoSuchRoll)
-  | impossible(Impossible)
-  | misplaced(MisplacedMark)
-
-MarkedRefusal is Shown {
-  fn text(self) -> Text {
-    match self {
-      :no_such_roll(reason) => reason.text()
-      :impossible(reason) => reason.text()
-      :misplaced(reason) => reason.text()
-    }
-  }
-}
-
-pub spec fn is_true_marked_refusal(
-  refusal: MarkedRefusal,
-  rolls: [Int],
-  steps: [MarkedEdit],
-) -> Bool {
-  wanted = by_roll.after_edits(notation.as_marks(rolls), steps)
-  match refusal {
-    :no_such_roll(reason) => by_roll.is_true_reason(reason, notation.as_marks(rolls), steps)
-    :impossible(reason) => wanted is some(marks) and notation.is_impossible(reason, marks)
-    :misplaced(reason) => wanted is some(marks) and notation.is_misplaced(reason, marks)
-  }
-}
 
 // A game keeps only its rolls. Frames and scores are worked out when they're asked for, so they
 // can't depend on how the rolls came to be.
@@ -188,4 +140,27 @@ pub fn Game.next_turn(self) -> Turn? {
   }
 
   lane.turn_after(@rolls) catch _ { never }
+}
+
+// Whether `refusal` says what's really wrong with making these edits to these rolls.
+pub spec fn is_true_refusal(refusal: Refusal, rolls: [Int], steps: [Edit]) -> Bool {
+  match refusal {
+    :no_such_roll(reason) => by_roll.is_true_reason(reason, rolls, steps)
+    :impossible(reason) =>
+      by_roll.after_edits(rolls, steps) is some(wanted) and lane.is_true_reason(reason, wanted)
+  }
+}
+
+// The same, for edits in marks.
+pub spec fn is_true_marked_refusal(
+  refusal: MarkedRefusal,
+  rolls: [Int],
+  steps: [MarkedEdit],
+) -> Bool {
+  wanted = by_roll.after_edits(notation.as_marks(rolls), steps)
+  match refusal {
+    :no_such_roll(reason) => by_roll.is_true_reason(reason, notation.as_marks(rolls), steps)
+    :impossible(reason) => wanted is some(marks) and notation.is_impossible(reason, marks)
+    :misplaced(reason) => wanted is some(marks) and notation.is_misplaced(reason, marks)
+  }
 }

@@ -1,7 +1,8 @@
 // Corrects a game a roll at a time. Later rolls keep their order, whichever frames they then fall
 // in.
-import ./lane
+import ./lane { Impossible }
 import ./list_edits { ListEdit, NoSuchItem }
+import ./notation { MisplacedMark }
 
 // Rolls are numbered from 1 through the whole game. An inserted roll gets the number that's given,
 // which may be one past the last. `T` is a count of pins, or a mark.
@@ -18,6 +19,34 @@ NoSuchRoll is Shown {
   fn text(self) -> Text {
     "there's no roll {@roll} in a game of {@count.with_noun("roll", "rolls")}"
   }
+}
+
+// Why an edit in marks was refused. As text, it's a reason that a scorekeeper can read.
+pub type MarkedRefusal =
+  | no_such_roll(NoSuchRoll)
+  | impossible(Impossible)
+  | misplaced(MisplacedMark)
+
+MarkedRefusal is Shown {
+  fn text(self) -> Text {
+    match self {
+      :no_such_roll(reason) => reason.text()
+      :impossible(reason) => reason.text()
+      :misplaced(reason) => reason.text()
+    }
+  }
+}
+
+// Why an edit in pins was refused. It has no mark to misplace, and otherwise reads the same.
+pub type Refusal = no_such_roll(NoSuchRoll) | impossible(Impossible)
+
+Refusal is Shown {
+  fn text(self) -> Text { as_marked(self).text() }
+}
+
+table as_marked(refusal: Refusal) -> MarkedRefusal {
+  :no_such_roll(reason) => :no_such_roll(reason)
+  :impossible(reason)   => :impossible(reason)
 }
 
 // What several edits mean, for claims. It's none if an edit names a roll that isn't there.
