@@ -44,9 +44,8 @@ fn Fault.wording(self) -> Text {
     :no_rolls => "would have no rolls"
     :extra_roll(ball) => "would have too many rolls, since it's over before ball {ball}"
     :misplaced(ball, mark) => "(ball {ball}) {mark.why_misplaced()}"
-    :negative_pins(ball, pins) => "(ball {ball}) can't knock down {pins} pins"
-    :too_many_pins(ball, pins, standing) =>
-      "(ball {ball}) would knock down {pins} pins with only {standing} standing"
+    :negative_pins(ball, pins) => "(ball {ball}) {lane.why_negative(pins)}"
+    :too_many_pins(ball, pins, standing) => "(ball {ball}) {lane.why_too_many(pins, standing)}"
     :unfinished => "would be unfinished, but only the last frame may be"
   }
 }
