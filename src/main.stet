@@ -113,23 +113,26 @@ fn respond(edit game: Game, line: [u8]) -> Text fails Refused {
   }
 
   request = commands.parse(line) catch e { fail Refused { reason: e.message } }
-  earlier = game
-  match request {
-    :blank => {}
-    :by_roll(steps) => game.apply_marked(steps) catch e { fail Refused { reason: e.text() } }
-    :by_frame(steps) => game.apply_frames(steps) catch e { fail Refused { reason: e.text() } }
-  }
-
-  sheet_after(request, earlier, game)
-}
-
-// Returns the sheet, if any, for a request that has turned `earlier` into `game`.
-fn sheet_after(request: commands.Request, earlier: Game, game: Game) -> Text {
   match request {
     :blank => ""
-    :by_roll(steps) if steps.all(step => step is :roll(_)) => "{sheet.render(game)}\n"
-    :by_roll(_) | :by_frame(_) => "{sheet.render(game, game.frames_changed_since(earlier))}\n"
+    :by_roll(steps) => {
+      earlier = game
+      game.apply_marked(steps) catch e { fail Refused { reason: e.text() } }
+      only_rolls = steps.all(step => step is :roll(_))
+      if only_rolls { plain_sheet(game) } else { sheet_with_changes(game, earlier) }
+    }
+    :by_frame(steps) => {
+      earlier = game
+      game.apply_frames(steps) catch e { fail Refused { reason: e.text() } }
+      sheet_with_changes(game, earlier)
+    }
   }
+}
+
+fn plain_sheet(game: Game) -> Text { "{sheet.render(game)}\n" }
+
+fn sheet_with_changes(game: Game, earlier: Game) -> Text {
+  "{sheet.render(game, game.frames_changed_since(earlier))}\n"
 }
 
 fn report(exit_code: u8, message: Str) -> u8 {
