@@ -44,8 +44,8 @@ fn Fault.wording(self) -> Text {
     :no_rolls => "would have no rolls"
     :extra_roll(ball) => "would have too many rolls, since it's over before ball {ball}"
     :misplaced(ball, mark) => "(ball {ball}) {mark.why_misplaced()}"
-    :negative_pins(ball, pins) => "(ball {ball}) {lane.why_negative(pins)}"
-    :too_many_pins(ball, pins, standing) => "(ball {ball}) {lane.why_too_many(pins, standing)}"
+    :negative_pins(ball, pins) => lane.why_negative("(ball {ball})", pins)
+    :too_many_pins(ball, pins, standing) => lane.why_too_many("(ball {ball})", pins, standing)
     :unfinished => "would be unfinished, but only the last frame may be"
   }
 }

@@ -100,8 +100,8 @@ spec fn begins_alike(prefix: [Int], rolls: [Int], frame: Int) -> Bool {
 Impossible is Shown {
   fn text(self) -> Text {
     match self {
-      :negative_pins(turn, pins) => "{turn.place()} {why_negative(pins)}"
-      :too_many_pins(turn, pins) => "{turn.place()} {why_too_many(pins, turn.standing)}"
+      :negative_pins(turn, pins) => why_negative(turn.place(), pins)
+      :too_many_pins(turn, pins) => why_too_many(turn.place(), pins, turn.standing)
       :unearned_third_roll(roll) =>
         "roll {roll} would be a third roll in the tenth frame, which has no strike or spare"
       :fourth_roll(roll) => "roll {roll} would be a fourth roll in the tenth frame"
@@ -109,11 +109,11 @@ Impossible is Shown {
   }
 }
 
-// These two say why a ball can't have its pins, to follow the words that name the ball.
-pub fn why_negative(pins: Int) -> Text { "can't knock down {pins} pins" }
+// These two say why a ball can't have its pins. `place` is the words that name the ball.
+pub fn why_negative(place: Str, pins: Int) -> Text { "{place} can't knock down {pins} pins" }
 
-pub fn why_too_many(pins: Int, standing: Int) -> Text {
-  "would knock down {pins} pins with only {standing} standing"
+pub fn why_too_many(place: Str, pins: Int, standing: Int) -> Text {
+  "{place} would knock down {pins} pins with only {standing} standing"
 }
 
 pub fn Turn.place(self) -> Text { "roll {@roll} (frame {@frame}, ball {@ball})" }
