@@ -1,13 +1,51 @@
 # bowl
 
-A ten-pin bowling library that rescores a game when earlier rolls or frames are changed, inserted or
-removed, with a small command that drives it. A frame that's still waiting for a roll shows as
-pending.
+bowl keeps the score of a game of ten-pin bowling, for a scorekeeper who may notice a wrong roll
+several frames later. You can change, insert or remove earlier rolls or frames, and it rescores the
+game. It's a Stet library, with a small command that drives it.
 
-## The command
+## Entering and correcting a game
 
-`stet build` writes it to tmp/main. It keeps one game, reads lines from standard input, and prints
-the score sheet after each line that it accepts. Nothing is saved.
+Run `stet build`, which writes the command to tmp/main. It reads lines from standard input, and
+prints the score sheet after each one that it accepts. This enters a strike, an 8 and a 1, and
+another strike, and then corrects the first frame, which was really a 7 and a spare:
+
+```text
+$ printf 'roll X 81 X\nchange frame 1 7/\n' | tmp/main
+Frame  Rolls  Pins    Score    Total
+    1  1      X          19       19
+    2  2-3    81          9       28
+    3  4      X     pending  pending
+Next is roll 5 (frame 4, ball 1), with 10 standing.
+
+Frame  Rolls  Pins    Score    Total
+    1  1-2    7/         18       18
+    2  3-4    81          9       27
+    3  5      X     pending  pending
+Changed frames: 1.
+Next is roll 6 (frame 4, ball 1), with 10 standing.
+```
+
+The sheet has a row for each frame that has begun. A frame is pending while it waits for a roll,
+whether its own or a bonus. After any change, insert or remove, the sheet lists the frames whose pins
+differ from before the line, including any that appeared or disappeared, or says "none".
+
+A line that would make the game impossible is refused, and changes nothing. Its reason goes to
+standard error, and the game goes on:
+
+```text
+$ printf 'roll 78\nroll 72\n' | tmp/main
+bowl: line 1 refused: roll 2 (frame 1, ball 2) would knock down 8 pins with only 3 standing
+Frame  Rolls  Pins  Score  Total
+    1  1-2    72        9      9
+Next is roll 3 (frame 2, ball 1), with 10 standing.
+```
+
+To score a game as it's played, run `tmp/main` by itself, type a line at a time, and finish with
+Ctrl-D. It keeps one game, and saves nothing. The exit code is 1 if any line was refused, and 2 for
+a bad argument, input that can't be read or a sheet that can't be written.
+
+## The commands
 
 | Command | What it does |
 |-|-|
@@ -19,10 +57,25 @@ the score sheet after each line that it accepts. Nothing is saved.
 | `insert frame N PINS...` | Adds a frame that was missed, which becomes number N |
 | `remove frame N` | Takes a frame out |
 
-PINS is a number or a mark. `X` or `x` is a strike, which has to be the first ball at a fresh rack.
-`/` is a spare, which has to be the second ball at a rack, and `-` is no pins. The tenth frame gets a
-fresh rack whenever all ten are down. Once a mark is accepted it's just its pins, so after
-`roll 7/`, `change 1 6` leaves `63`. The sheet always shows marks, closed up as on paper.
+### Corrections
+
+ROLL counts from 1 through the whole game, as in the sheet's Rolls column. Commands that are joined
+by `;` are one correction: they're made in order, and only the end result has to be a possible game.
+Each numbers the rolls as the one before it left them, so `remove 1; remove 1` takes out the first
+two. An edit by roll may move later rolls into other frames.
+
+An edit by frame never moves a roll into another frame. N is a frame that has begun, or for an
+insert, may be one past the last. Afterwards there must be ten frames at most, each possible in its
+place, and only the last may be unfinished. Frame commands can be joined by `;` in the same way, but
+can't be mixed with the other four in one line.
+
+### Writing pins
+
+PINS is a number or a mark. `X` or `x` is a strike, which has to be the first ball at a fresh rack of
+ten pins. `/` is a spare, which has to be the second ball at a rack, and `-` is a miss. The tenth
+frame gets a fresh rack whenever all ten are down. Once a mark is accepted it's just its pins, so
+after `roll 7/`, `change 1 6` leaves `63`. To keep the spare, type `change frame 1 6/`. The sheet
+always shows marks, closed up as on paper.
 
 In `PINS...`, one word may hold several rolls, with a character for each: `X`, `x`, `/`, `-` or a
 digit from 1 to 9. Words needn't follow the frames, so `roll X 7/ 81`, `roll X7/81` and
@@ -37,51 +90,14 @@ Two kinds of word in `PINS...` are refused, since they could be read in two ways
 - A `-` between two digits from 1 to 9, as in `7-2`, if that's the whole word. Write `72`, or `7- 2`
   if the `-` is a miss. In every other word of marks, such as `7-2/`, `9-81` or `X-2`, it's a miss.
 
-If a line has several unreadable words, the first from the left gives the reason.
-
 Three limits remain. `10` is always ten pins, so a 1 and a miss is written `1-`. `X-` is a strike
 and then a miss, never a strike with a blank box. And `7--` and `--5` are three rolls each, since
 nothing tells a separating dash from a miss.
 
-ROLL counts from 1 through the whole game, as in the sheet's Rolls column. Commands that are joined
-by `;` are one correction: they're made in order, and only the end result has to be a possible game.
-Each numbers the rolls as the one before it left them, so `remove 1; remove 1` takes out the first
-two. An edit by roll may move later rolls into other frames.
-
-An edit by frame never does. N is a frame that has begun, or for an insert, may be one past the last.
-Afterwards there must be ten frames at most, each possible in its place, and only the last may be
-unfinished. Frame commands can be joined by `;` in the same way, but can't be mixed with the other
-four in one line.
-
-After any change, insert or remove, the sheet lists the frames whose pins differ from before the
-line, including any that appeared or disappeared, or says "none". Here the first strike was really
-7 and 3:
-
-```text
-$ printf 'roll X 81 X\nchange 1 7\nchange frame 1 7/\n' | tmp/main
-Frame  Rolls  Pins    Score    Total
-    1  1      X          19       19
-    2  2-3    81          9       28
-    3  4      X     pending  pending
-Next is roll 5 (frame 4, ball 1), with 10 standing.
-
-bowl: line 2 refused: roll 2 (frame 1, ball 2) would knock down 8 pins with only 3 standing
-Frame  Rolls  Pins    Score    Total
-    1  1-2    7/         18       18
-    2  3-4    81          9       27
-    3  5      X     pending  pending
-Changed frames: 1.
-Next is roll 6 (frame 4, ball 1), with 10 standing.
-```
-
-A refused line changes nothing. Its reason goes to standard error, and the game goes on. The exit
-code is 1 if any line was refused, and 2 for a bad argument, input that can't be read or a sheet
-that can't be written.
-
 ## The library
 
 bowling.stet is all that a caller imports. In your own project, run `stet add DIR local/bowling`,
-where DIR is this folder. Then:
+where DIR is this folder. This program enters a game, and corrects it by roll and by frame:
 
 ```stet
 import local/bowling { Game }
@@ -107,13 +123,27 @@ fn main() {
 }
 ```
 
+`stet run` prints:
+
+```text
+refused: roll 2 (frame 1, ball 2) would knock down 8 pins with only 3 standing
+changed: [1, 2, 3, 4]
+X
+26, for a total of 26
+X
+20, for a total of 46
+6 /
+pending
+```
+
 `apply_marked` is `apply_all` with a `Mark` for each count of pins: `:strike`, `:spare` or
 `:pins(n)`, where `:pins(0)` is written `-`. `game.rolls` has the rolls, and `game.next_turn()` is
 the roll that's due, or none once the game is over.
 
 ## What's proved
 
-These hold for every call to the library, against the rules as src/rulebook.stet states them:
+`stet prove` checks that these hold for every call to the library, against the rules of bowling as
+src/rulebook.stet states them:
 
 - A game is always one that could really be bowled. An edit by roll is accepted exactly when the
   roll that it names is there and the result is such a game, with no misplaced `X` or `/`.
@@ -167,15 +197,21 @@ these rules is checked at run time in place of a proof.
 
 ## What's only tested
 
-- Putting things into words: each reason's message, the sheet's "Changed frames" line and last line,
-  and laying the rows out as the printed sheet, with every row there and the columns lined up.
-- The loop in `main`: splitting the input into lines, keeping the game between them, printing each
-  answer, the line numbers in messages, and the exit codes.
+`stet test --scripts` runs the tests. Two jobs have tests and no proof:
 
-Both are compared with src/model.tests, a plain model that keeps its own score and writes its own
-sheets and messages, on drawn games and on drawn sessions of the whole command. The model also
-checks the library on every tenth frame and on drawn corrections, by roll and by frame. That the
-marks can be copied from a printed sheet and typed back in is tested on drawn games. test/run.sh
-tries the built program on long input, and on input and output that fail. It also checks that a
-million edits in one correction, of rolls or of frames, are answered quickly, wherever they fall, as
-is a word of two million rolls. test/package.sh uses the library from another project.
+- The wording and the layout are only tested. That covers each reason's message, the sheet's
+  "Changed frames" line and last line, and that every row is printed with its columns lined up.
+- The loop in `main` is only tested. It splits the input into lines, keeps the game between them,
+  prints each answer, numbers the lines in messages, and chooses the exit code.
+
+src/model.tests is a plain model that keeps its own score and writes its own sheets and messages.
+Both jobs are compared with it, on games and on sessions of the whole command that are drawn at
+random. src/against_model.tests also compares the library with it, on every tenth frame and on drawn
+corrections, by roll and by frame.
+
+src/sessions/ has examples of the command, grouped by rule. It also tests, on drawn games, that the
+marks can be copied from a printed sheet and typed back in.
+
+test/run.sh tries the built program on long input, and on input and output that fail. It checks that
+a million edits in one correction, of rolls or of frames, are answered quickly, wherever they fall,
+as is a word of two million rolls. test/package.sh uses the library from another project.
