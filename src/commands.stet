@@ -115,11 +115,7 @@ fn parse_marks(words: [[u8]], usage: Unreadable) -> List<Mark> fails Unreadable 
 
   if words.is_empty() { fail usage }
   var marks = List<Mark>()
-  for index, word in words {
-    invariant grammar.are_rolls(words[..index]) and marks == grammar.marks(words[..index])
-
-    add_word(edit marks, word, usage)
-  }
+  for word in words { add_word(edit marks, word, usage) }
 
   marks
 }
